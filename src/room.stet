@@ -1,0 +1,71 @@
+// Puts the wall, the pillars and the projectors together, and says where light goes.
+import vectors { Vec2, Vec3 }
+import ./hall { Hall }
+import ./lens { Lens }
+import ./shadows { Disc, Point }
+import ./wall { Spot, Wall }
+
+pub data Room { wall: Wall, pillars: List<Disc>, projectors: List<Projector> }
+pub data Projector { name: Text, lens: Lens, lumens: F64, gamma: F64 }
+
+// A point on the wall's face, `height` meters above the floor.
+pub data WallPoint { spot: Spot, height: F64 }
+
+// Where a pixel's light ends up. It's `lost` if it misses the front of the wall's usable band.
+pub type Landing = wall(WallPoint) | pillar | lost
+
+pub fn Room.new(hall: Hall) -> Room {
+  Room {
+    wall: Wall(hall.wall),
+    pillars: hall.pillars.map(pillar => Disc.around(pillar)),
+    projectors: hall.projectors.map(entry => Projector.new(entry)),
+  }
+}
+
+fn Projector.new(entry: hall.Projector) -> Projector {
+  lens = Lens(entry.position.point(), entry.aim, entry.pixels, entry.throw_ratio, entry.lens_shift)
+  Projector { name: entry.name, lens, lumens: entry.lumens, gamma: entry.gamma }
+}
+
+pub fn WallPoint.position(self) -> Vec3<F64> { Vec3.of(@spot.place, @height) }
+pub fn Projector.place(self) -> Vec2<F64> { @lens.position.xy() }
+
+// The lux that the projector's full white puts on a point, supposing that it reaches that point.
+pub fn Projector.lux_on(self, point: WallPoint) -> F64 {
+  lumens_per_pixel = @lumens / F64(@lens.pixels.width * @lens.pixels.height)
+  lumens_per_pixel / @lens.pixel_area(point.position(), point.spot.normal)
+}
+
+// Whether any point of the straight line from the projector to the spot is in a pillar.
+pub fn Room.is_shadowed(self, projector: Projector, spot: Spot) -> Bool {
+  claim result == any pillar in @pillars {
+    any part: Int, whole: Int {
+      pillar.covers(Point.near(projector.place()), Point.near(spot.place), part, whole)
+    }
+  }
+
+  (from, to) = (Point.near(projector.place()), Point.near(spot.place))
+  @pillars.any(pillar => pillar.blocks(from, to))
+}
+
+// The place in the projector's image that lights a point, or none if its light doesn't get there.
+pub fn Room.pixel_lighting(self, projector: Projector, point: WallPoint) -> Vec2<F64>? {
+  claim if @is_shadowed(projector, point.spot) { result is none }
+
+  pixel = try projector.lens.pixel_toward(point.position())
+  if @is_shadowed(projector, point.spot) { return none }
+  if @wall.is_in_sight(point.spot, projector.place()) { pixel } else { none }
+}
+
+// Follows the ray through a place in the projector's image.
+pub fn Room.follow(self, projector: Projector, pixel: Vec2<F64>) -> Landing {
+  claim if result is :wall(point) { not @is_shadowed(projector, point.spot) }
+
+  ray = projector.lens.ray(pixel)
+  hit = @wall.first_hit(projector.place(), ray.xy()) else return :lost
+  if @is_shadowed(projector, hit.spot) { return :pillar }
+
+  height = projector.lens.position.z + ray.z * hit.reach
+  is_usable = hit.spot.faces(projector.place()) and @wall.bottom <= height <= @wall.top
+  if is_usable { :wall(WallPoint { spot: hit.spot, height }) } else { :lost }
+}
