@@ -1,0 +1,89 @@
+// The sampling grid, laid out on the wall as if that were unrolled flat. Its cells have the
+// picture's proportions, so any square of samples spans a rectangle that has them exactly.
+import ./hall { Length, Proportions }
+import ./room { WallPoint }
+import ./square { Square }
+import ./wall { Wall }
+
+// This many samples take a few gigabytes. A real hall needs about a hundredth of them.
+const max_samples = 25_000_000
+
+const nanometers_per_meter = 1e9
+
+// The first sample is at the wall's left end, at the bottom of its usable band. A cell's sides are
+// in nanometers, as whole numbers.
+pub type Grid {
+  pub readonly proportions: Proportions,
+  pub readonly cell_width: Int,
+  pub readonly cell_height: Int,
+  pub readonly columns: Size,
+  pub readonly rows: Size,
+}
+  claim @cell_width > 0 and @cell_height > 0
+  claim @cell_width * @proportions.high == @cell_height * @proportions.wide
+
+// A part of the unrolled wall, in nanometers from the first sample.
+pub data Rectangle { left: Int, bottom: Int, width: Int, height: Int }
+
+pub data TooManySamples {}
+
+TooManySamples is Shown {
+  fn text(self) -> Text {
+    "the wall would have more than {max_samples.with_commas()} samples, so raise sample_spacing"
+  }
+}
+
+pub fn meters(nanometers: Int) -> F64 { F64(nanometers) / nanometers_per_meter }
+
+fn nanometers(length: F64) -> Int {
+  (length * nanometers_per_meter).round().to_int() else panic("a wall's size is in range")
+}
+
+pub fn Grid.new(wall: Wall, proportions: Proportions, spacing: Length) -> Grid {
+  claim if succeeds { result.proportions == proportions }
+
+  // Lowest terms give 1920:1080 the same grid as 16:9.
+  common = proportions.wide.gcd(proportions.high)
+  (wide, high) = (proportions.wide / common, proportions.high / common)
+  unit = nanometers(spacing) / max(wide, high)
+  if unit < 1 {
+    panic("the least spacing has as many nanometers as the largest term")
+  }
+
+  (cell_width, cell_height) = (unit * wide, unit * high)
+  columns = nanometers(wall.length) / cell_width + 1
+  rows = nanometers(wall.top - wall.bottom) / cell_height + 1
+  if i128(columns) * rows > max_samples { fail TooManySamples {} }
+  Grid { proportions, cell_width, cell_height, columns, rows }
+}
+
+pub fn Grid.sample(self, wall: Wall, column: Int, row: Int) -> WallPoint {
+  WallPoint {
+    spot: wall.spot_at(meters(column * @cell_width)),
+    height: wall.bottom + meters(row * @cell_height),
+  }
+}
+
+// The rectangle whose corners are the square's corner samples.
+pub fn Grid.rectangle(self, square: Square) -> Rectangle {
+  claim result.width * @proportions.high == result.height * @proportions.wide
+  claim if square.side >= 2 { result.width > 0 and result.height > 0 }
+
+  // The samples in the rectangle or on its edge are just those of the square.
+  claim every column: Int {
+    (result.left <= column * @cell_width <= result.left + result.width)
+      == (square.column <= column < square.column + square.side)
+  }
+
+  claim every row: Int {
+    (result.bottom <= row * @cell_height <= result.bottom + result.height)
+      == (square.row <= row < square.row + square.side)
+  }
+
+  Rectangle {
+    left: square.column * @cell_width,
+    bottom: square.row * @cell_height,
+    width: (square.side - 1) * @cell_width,
+    height: (square.side - 1) * @cell_height,
+  }
+}
