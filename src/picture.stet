@@ -1,0 +1,72 @@
+// Chooses where on the wall the picture goes.
+import parallel
+import vectors { Vec2, vec2 }
+import ./grid { Grid, Rectangle, meters }
+import ./room { Projector, Room, WallPoint }
+import ./square { Square }
+
+pub data Picture { grid: Grid, samples: Square, rectangle: Rectangle }
+
+pub data NothingFits {}
+
+NothingFits is Shown {
+  fn text(self) -> Text {
+    "no picture fits in the light: check the aims, and that the wall's points run from left to right"
+  }
+}
+
+pub fn reaches(room: Room, grid: Grid, projector: Projector, column: Int, row: Int) -> Bool {
+  room.pixel_lighting(projector, grid.sample(room.wall, column, row)) is not none
+}
+
+pub fn is_lit(room: Room, grid: Grid, column: Int, row: Int) -> Bool {
+  room.projectors.any(projector => reaches(room, grid, projector, column, row))
+}
+
+// Whether these samples are all on the wall, and lit.
+pub spec fn is_fully_lit(room: Room, grid: Grid, samples: Square) -> Bool {
+  every column in samples.column..samples.column + samples.side {
+    every row in samples.row..samples.row + samples.side {
+      0 <= column < grid.columns and 0 <= row < grid.rows and is_lit(room, grid, column, row)
+    }
+  }
+}
+
+pub fn choose(room: Room, grid: Grid) -> Picture {
+  claim if succeeds {
+    result.grid == grid and result.rectangle == grid.rectangle(result.samples)
+  }
+
+  claim if succeeds {
+    result.samples.side >= 2 and is_fully_lit(room, grid, result.samples)
+  }
+
+  // Nothing larger is fully lit, and it only fails if not even one cell is.
+  claim every other: Square {
+    if other.side >= 2 and is_fully_lit(room, grid, other) {
+      succeeds and other.side <= result.samples.side
+    }
+  }
+
+  lit = parallel.filled_by(grid.columns, column => {
+    List.filled_by(grid.rows, row => is_lit(room, grid, column, row))
+  })
+
+  prove every other: Square {
+    if is_fully_lit(room, grid, other) {
+      square.is_all_lit(lit, other.column, other.row, other.side)
+    }
+  }
+
+  samples = square.largest(lit, grid.rows) else fail NothingFits {}
+  if samples.side < 2 { fail NothingFits {} }
+  Picture { grid, samples, rectangle: grid.rectangle(samples) }
+}
+
+// The width and height in meters.
+pub fn Picture.size(self) -> Vec2<F64> { vec2(meters(@rectangle.width), meters(@rectangle.height)) }
+
+// The lower left corner, in meters along the wall and above the floor.
+pub fn Picture.corner(self, room: Room) -> Vec2<F64> {
+  vec2(meters(@rectangle.left), room.wall.bottom + meters(@rectangle.bottom))
+}

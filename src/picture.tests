@@ -1,0 +1,35 @@
+import ./hall { Hall, Pillar, Proportions }
+import ./halls { flat, straight }
+
+// The picture's left, bottom, width and height, in meters.
+fn placed_in(hall: Hall, wide: hall.RatioTerm, high: hall.RatioTerm) -> List<F64> {
+  room = Room(hall)
+  picture = choose(room, Grid(room.wall, Proportions { wide, high }, hall.sample_spacing))
+  (corner, size) = (picture.corner(room), picture.size())
+  [corner.x, corner.y, size.x, size.y].map(length => length.round_to(6))
+}
+
+test "one projector's picture is as wide as its light, and near the middle of the wall" {
+  // The light runs from 3.05 to 7.05 meters along the wall.
+  expect placed_in(flat([straight("a", 0.05)]), 2, 1) == [3.1, 1.0, 3.9, 1.95]
+}
+
+test "overlapping projectors make one wide picture" {
+  expect placed_in(flat([straight("a", -1.55), straight("b", 1.55)]), 4, 1)
+    == [1.5, 1.125, 7.0, 1.75]
+}
+
+test "a picture doesn't cross a gap between projectors" {
+  expect placed_in(flat([straight("a", -2.05), straight("b", 2.15)]), 4, 1)[2] == 3.9
+}
+
+test "a picture stays beside a shadow, unless another projector fills it" {
+  // The shadow runs from 4.05 to 4.45 meters along the wall.
+  pillar = Pillar { x: -0.35, y: 3.0, diameter: 0.2 }
+  expect placed_in(flat([straight("a", 0.05)], [pillar]), 2, 1) == [4.5, 1.35, 2.5, 1.25]
+  expect placed_in(flat([straight("a", 0.05), straight("b", 1.05)], [pillar]), 2, 1)[2] == 4.9
+}
+
+test "there's no picture if the light misses the wall" {
+  expect placed_in(flat([straight("a", 20.0)]), 16, 9) fails NothingFits {}
+}
