@@ -1,0 +1,45 @@
+// Fades a projector out toward the edges of its light, so that a small error in its aim gives a
+// gentle change in brightness, and not a seam.
+import vectors { Vec2 }
+
+const strongest = 65_536
+
+// It's never 0, so a projector that's alone at its edge can still take the whole share there.
+pub type Strength = Int where 1 <= it <= strongest
+
+// `reached` says which samples the projector lights, with a list for each column. Its strength
+// rises smoothly over `width` meters from the nearest sample that it doesn't. The picture's own
+// border isn't such an edge, since no other projector takes over there.
+pub fn strengths(reached: [List<Bool>], cell: Vec2<F64>, width: F64) -> List<List<Strength>> {
+  var distances =
+    reached.map(column => column.map(is_reached => if is_reached { width } else { 0.0 }))
+
+  // One sweep carries distances up and to the right. Turning the grid around lets the same sweep
+  // carry them back.
+  for _ in 0..2 {
+    sweep(edit distances, cell)
+    distances.reverse()
+    for edit column in distances { column.reverse() }
+  }
+
+  distances.map(column => column.map(distance => strength(distance / width)))
+}
+
+// Lowers each distance to that of a neighbor that's already been visited, plus the step from it.
+// Paths run along cells' sides and diagonals, which is near enough to straight for a fade.
+fn sweep(edit distances: [List<F64>], cell: Vec2<F64>) {
+  diagonal = cell.length()
+  steps = [(-1, -1, diagonal), (-1, 0, cell.x), (-1, 1, diagonal), (0, -1, cell.y)]
+  for column in 0..distances.size {
+    for row in 0..distances[column].size {
+      for (across, up, step) in steps {
+        neighbor = distances.get(column + across)?.get(row + up) else continue
+        distances[column][row] = min(distances[column][row], neighbor + step)
+      }
+    }
+  }
+}
+
+fn strength(part: F64) -> Strength {
+  (part * part * (3.0 - 2.0 * part) * F64(strongest)).round().to_int_clamped(1, strongest)
+}
