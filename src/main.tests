@@ -24,10 +24,16 @@ test "it says where the picture goes" with scenarios {
     Picture:    7.00 m wide and 2.80 m high (5:2)
     Left edge:  1.50 m along the wall, which is 10.00 m long
     Lower edge: 0.60 m above the floor
+    Brightness: 100.0 lux, limited by a
+      a gives 49% of the light
+      b gives 51% of the light
+      stray lights none of the picture, so check its position and aim
 
     """
 
-  with_hall(two_projectors(), () => {
+  var described = two_projectors()
+  described.projectors.push(straight("stray", 20.0))
+  with_hall(described, () => {
     expect run_command("hall.json") == CommandResult { stdout: expected }
   })
 }

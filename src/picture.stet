@@ -70,3 +70,12 @@ pub fn Picture.size(self) -> Vec2<F64> { vec2(meters(@rectangle.width), meters(@
 pub fn Picture.corner(self, room: Room) -> Vec2<F64> {
   vec2(meters(@rectangle.left), room.wall.bottom + meters(@rectangle.bottom))
 }
+
+// The sample that's x to the right of the picture's lower left corner, and y above it.
+pub fn Picture.sample(self, room: Room, x: Int, y: Int) -> WallPoint {
+  @grid.sample(room.wall, @samples.column + x, @samples.row + y)
+}
+
+pub fn Picture.is_reached(self, room: Room, projector: Projector, x: Int, y: Int) -> Bool {
+  reaches(room, @grid, projector, @samples.column + x, @samples.row + y)
+}

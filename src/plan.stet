@@ -1,12 +1,20 @@
 // Works out everything that the report and the pictures are drawn from.
+import ./blend { Blend }
 import ./grid { Grid }
 import ./hall { Hall }
 import ./picture { Picture }
 import ./room { Room }
+import ./shadows { Disc }
 
-pub data Plan { room: Room, picture: Picture }
+pub data Plan { room: Room, picture: Picture, blend: Blend }
 
 pub fn Plan.new(hall: Hall) -> Plan {
+  // Every projector and every pillar is taken into account.
+  claim if succeeds {
+    result.room.projectors.size == hall.projectors.size
+      and result.room.pillars == hall.pillars.map(pillar => Disc.around(pillar))
+  }
+
   // The picture has the proportions that the hall's file asks for.
   claim if succeeds {
     rectangle = result.picture.rectangle
@@ -14,7 +22,26 @@ pub fn Plan.new(hall: Hall) -> Plan {
       and rectangle.width * hall.picture.high == rectangle.height * hall.picture.wide
   }
 
+  // At every sample of the picture, the shares add up to the full total.
+  claim if succeeds {
+    blend.is_fair_everywhere(result.room, result.picture, result.blend.shares)
+  }
+
+  // A projector has no share of a sample that a pillar hides from it.
+  claim if succeeds {
+    every x, column in result.blend.shares {
+      every y, sample in column {
+        every at, projector in result.room.projectors {
+          if result.picture.sample(result.room, x, y) returns point {
+            if result.room.is_shadowed(projector, point.spot) returns true { sample[at] == 0 }
+          }
+        }
+      }
+    }
+  }
+
   room = Room(hall)
   grid = Grid(room.wall, hall.picture, hall.sample_spacing)
-  Plan { room, picture: picture.choose(room, grid) }
+  chosen = picture.choose(room, grid)
+  Plan { blend: Blend(room, chosen), room, picture: chosen }
 }

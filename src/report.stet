@@ -1,13 +1,32 @@
 // What the command prints: enough to mark the picture's place on the wall with tape.
 import ./plan { Plan }
+import ./shares
 
 pub fn describe(plan: Plan) -> Text {
   (corner, size) = (plan.picture.corner(plan.room), plan.picture.size())
   proportions = plan.picture.grid.proportions
-  """
+  brightness = plan.blend.brightness
+  var text = """
     Picture:    {size.x.to_fixed(2)} m wide and {size.y.to_fixed(2)} m high ({proportions.wide}:{proportions.high})
     Left edge:  {corner.x.to_fixed(2)} m along the wall, which is {plan.room.wall.length.to_fixed(2)} m long
     Lower edge: {corner.y.to_fixed(2)} m above the floor
+    Brightness: {brightness.lux.to_fixed(1)} lux, limited by {plan.room.projectors[brightness.limited_by].name}
 
     """
+
+  for at, projector in plan.room.projectors {
+    text.add("  {projector.name} {contribution(plan, at)}\n")
+  }
+
+  text
+}
+
+fn contribution(plan: Plan, projector: Int) -> Text {
+  total = plan.blend.shares.sum(column => column.sum(sample => sample[projector]))
+  if total == 0 {
+    return "lights none of the picture, so check its position and aim"
+  }
+
+  percent = 100.0 * F64(total) / F64(shares.full * plan.picture.samples.side.pow(2))
+  "gives {percent.to_fixed(0)}% of the light"
 }

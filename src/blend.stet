@@ -1,0 +1,112 @@
+// Shares out every sample of the picture among the projectors, and sets the picture's brightness.
+import parallel
+import vectors { vec2 }
+import ./fade
+import ./grid { meters }
+import ./picture { Picture, is_fully_lit, is_lit }
+import ./room { Projector, Room }
+import ./shares { Weight, full, share_out }
+
+// `shares[x][y]` has a share for each projector, at the sample that's x to the right of the
+// picture's lower left corner and y above it.
+pub data Blend { shares: List<List<List<Int>>>, brightness: Brightness }
+
+// The most lux that the whole picture can have, and the projector that can't give more.
+pub data Brightness { lux: F64, limited_by: Int }
+
+// Whether these shares suit the sample at x and y.
+pub spec fn is_fair(room: Room, picture: Picture, x: Int, y: Int, shares: [Int]) -> Bool {
+  shares.size == room.projectors.size and shares.sum() == full and every at, share in shares {
+    share >= 0 and if share > 0 { picture.is_reached(room, room.projectors[at], x, y) }
+  }
+}
+
+pub spec fn is_fair_everywhere(room: Room, picture: Picture, shares: [List<List<Int>>]) -> Bool {
+  shares.size == picture.samples.side and every x, column in shares {
+    column.size == picture.samples.side
+      and every y, sample in column { is_fair(room, picture, x, y, sample) }
+  }
+}
+
+pub fn Blend.new(room: Room, picture: Picture) -> Blend {
+  proved require is_fully_lit(room, picture.grid, picture.samples)
+  claim is_fair_everywhere(room, picture, result.shares)
+
+  fades = parallel.map(room.projectors, projector => fade_of(room, picture, projector))
+  shares = parallel.filled_by(picture.samples.side, x => column_shares(room, picture, x, fades))
+  Blend { brightness: brightest(room, picture, shares), shares }
+}
+
+fn fade_of(room: Room, picture: Picture, projector: Projector) -> List<List<fade.Strength>> {
+  side = picture.samples.side
+  reached = parallel.filled_by(side, x => {
+    List.filled_by(side, y => picture.is_reached(room, projector, x, y))
+  })
+
+  cell = vec2(meters(picture.grid.cell_width), meters(picture.grid.cell_height))
+  fade.strengths(reached, cell, min(picture.size().x, picture.size().y) / 3.0)
+}
+
+fn column_shares(
+  room: Room,
+  picture: Picture,
+  x: Int,
+  fades: [List<List<fade.Strength>>],
+) -> List<List<Int>> {
+  proved require is_fully_lit(room, picture.grid, picture.samples), 0 <= x < picture.samples.side
+  claim result.size == picture.samples.side
+  claim every y, sample in result { is_fair(room, picture, x, y, sample) }
+
+  List.filled_by(picture.samples.side, y => {
+    shares_at(room, picture, x, y, fades.map(strengths => strengths[x][y]))
+  })
+}
+
+// A projector bids in proportion to the light that it can put on the sample, so that away from
+// their edges all of them work equally hard.
+fn shares_at(
+  room: Room,
+  picture: Picture,
+  x: Int,
+  y: Int,
+  strengths: [fade.Strength],
+) -> List<Int> {
+  proved require is_lit(room, picture.grid, picture.samples.column + x, picture.samples.row + y)
+  claim is_fair(room, picture, x, y, result)
+
+  point = picture.sample(room, x, y)
+  weights: List<Weight> = List.filled_by(room.projectors.size, at => {
+    projector = room.projectors[at]
+    if picture.is_reached(room, projector, x, y) {
+      bid(projector.lux_on(point), strengths[at])
+    } else {
+      0
+    }
+  })
+
+  share_out(weights)
+}
+
+// Light counts in hundredths of a lux, up to ten times sunlight. The clamp only affects who does
+// the work, and not how bright the result is.
+fn bid(lux: F64, strength: fade.Strength) -> Weight {
+  claim result > 0
+
+  (lux * 100.0).to_int_clamped(1, 100_000_000) * strength
+}
+
+fn brightest(room: Room, picture: Picture, shares: [List<List<Int>>]) -> Brightness {
+  var brightness = Brightness { lux: F64.infinity(), limited_by: 0 }
+  for x, column in shares {
+    for y, sample in column {
+      point = picture.sample(room, x, y)
+      for at, share in sample {
+        if share == 0 { continue }
+        lux = room.projectors[at].lux_on(point) * F64(full) / F64(share)
+        if lux < brightness.lux { brightness = Brightness { lux, limited_by: at } }
+      }
+    }
+  }
+
+  brightness
+}

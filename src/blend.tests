@@ -1,0 +1,38 @@
+import ./grid { Grid }
+import ./hall { Hall, Pillar, Proportions }
+import ./halls { flat, straight }
+
+fn blend_in(hall: Hall) -> Blend {
+  room = Room(hall)
+  grid = Grid(room.wall, Proportions { wide: 4, high: 1 }, hall.sample_spacing)
+  Blend(room, picture.choose(room, grid))
+}
+
+test "one projector hands over to the next across their overlap" {
+  // The picture has 71 columns, and both projectors light those from 31 to 39.
+  blend = blend_in(flat([straight("a", -1.55), straight("b", 1.55)]))
+  first = blend.shares.map(column => column[10][0])
+  expect first[..31].all(share => share == full) and first[40..].all(share => share == 0)
+  expect every x in 30..40 { first[x] > first[x + 1] }
+  expect blend.shares[35][10] == [500_000, 500_000]
+}
+
+test "the dimmest projector sets the brightness" {
+  blend = blend_in(flat([straight("a", -1.55), straight("b", 1.55, 600.0)]))
+  expect blend.brightness.lux.is_near(50.0, 1e-6) and blend.brightness.limited_by == 1
+}
+
+test "stacked projectors share by their lumens, and their light adds up" {
+  blend = blend_in(flat([straight("a", 0.05), straight("b", 0.05, 3600.0)]))
+  expect blend.shares.all(column => column.all(sample => (sample[0] - 250_000).abs() < 50))
+  expect blend.brightness.lux.is_near(400.0, 0.1)
+}
+
+test "the other projector takes all of a shadow" {
+  // The picture starts 3.1 meters along the wall, and a's shadow runs from 4.05 to 4.45.
+  pillar = Pillar { x: -0.35, y: 3.0, diameter: 0.2 }
+  blend = blend_in(flat([straight("a", 0.05), straight("b", 1.05)], [pillar]))
+  expect blend.shares[9][0] == [full, 0]
+  expect blend.shares[10..14].all(column => column.all(sample => sample == [0, full]))
+  expect blend.shares[14][0][0] > 0
+}
