@@ -1,19 +1,22 @@
-// projectors HALL
+// projectors HALL FOLDER
 import cli
 import io
 import system
 import ./grid
 import ./hall
+import ./image { Image }
+import ./mask
 import ./picture
 import ./plan { Plan }
 import ./report
 
 // Fits one even picture to a wall that several projectors light.
 data Options {
-  hall: cli.File,  // a JSON file that describes the wall, the pillars and the projectors
+  hall: cli.File,    // a JSON file that describes the wall, the pillars and the projectors
+  folder: cli.File,  // where to save the pictures
 }
 
-Options is cli.Cli { hall as "HALL" }
+Options is cli.Cli { hall as "HALL", folder as "FOLDER" }
 
 // Each case holds the message for the user.
 type Failure = no_picture(Text) | bad_input(Text) | write_failed(Text)
@@ -27,7 +30,23 @@ fn run(options: Options) {
     }
   }
 
+  save_pictures(options, plan) catch e { fail Failure.write_failed("{e}") }
   io.write_stdout(report.describe(plan)) catch e { fail Failure.write_failed("{e}") }
+}
+
+fn save_pictures(options: Options, plan: Plan) {
+  io.make_folders(options.folder.path())
+  for at, projector in plan.room.projectors {
+    save(options, "{projector.name}-mask.ppm", mask.draw(plan, at))
+  }
+}
+
+fn save(options: Options, name: Str, image: Image) {
+  path: Path = "{options.folder.path()}/{name}"
+
+  // The hall's description is the one thing here that can't be made again.
+  if io.is_same_file(path, options.hall.path()) { fail io.error(path, :exists) }
+  io.save(path, image.ppm())
 }
 
 fn report_error(exit_code: u8, message: Str) -> u8 {

@@ -1,6 +1,6 @@
 // These tests run the real main on a simulated machine.
 import json
-import server/scenarios { CommandResult, run_command, write_file }
+import server/scenarios { CommandResult, read_file, read_file_bytes, run_command, write_file }
 import ./halls { flat, straight }
 
 // Runs a test's commands on a machine that has this hall in hall.json.
@@ -34,22 +34,43 @@ test "it says where the picture goes" with scenarios {
   var described = two_projectors()
   described.projectors.push(straight("stray", 20.0))
   with_hall(described, () => {
-    expect run_command("hall.json") == CommandResult { stdout: expected }
+    expect run_command("hall.json out") == CommandResult { stdout: expected }
   })
 }
 
 test "it exits with 1 if no picture fits" with scenarios {
   with_hall(flat([straight("a", 20.0)]), () => {
-    expect run_command("hall.json") == refusal(1, "{picture.NothingFits {}}")
+    expect run_command("hall.json out") == refusal(1, "{picture.NothingFits {}}")
   })
 }
 
 test "it exits with 2 if the hall can't be used" with scenarios {
   with_hall(hall.Hall { ..two_projectors(), sample_spacing: 0.001 }, () => {
-    expect run_command("hall.json")
+    expect run_command("hall.json out")
       == refusal(2, "the wall would have more than 25,000,000 samples, so raise sample_spacing")
-    expect run_command("x") == refusal(2, `"x": no such file or folder`)
+    expect run_command("x out") == refusal(2, `"x": no such file or folder`)
     write_file("empty.json", "\{}")
-    expect run_command("empty.json") == refusal(2, `"wall": is needed`)
+    expect run_command("empty.json out") == refusal(2, `"wall": is needed`)
+  })
+}
+
+test "it saves pictures of each projector's size" with scenarios {
+  with_hall(two_projectors(), () => {
+    expect run_command("hall.json new/out").exit_code == 0
+    for name in ["a-mask", "b-mask"] {
+      saved = read_file_bytes("new/out/{name}.ppm") else panic("{name} is missing")
+      expect saved.strip_prefix("P6\n160 120\n255\n")?.size == 160 * 120 * 3
+    }
+  })
+}
+
+test "it exits with 3 if it can't save, and never saves over the hall" with scenarios {
+  with_hall(two_projectors(), () => {
+    expect run_command("hall.json hall.json").exit_code == 3
+
+    source = json.encode(two_projectors())
+    write_file("out/a-mask.ppm", source)
+    expect run_command("out/a-mask.ppm out").exit_code == 3
+    expect read_file("out/a-mask.ppm") == source
   })
 }

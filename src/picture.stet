@@ -79,3 +79,14 @@ pub fn Picture.sample(self, room: Room, x: Int, y: Int) -> WallPoint {
 pub fn Picture.is_reached(self, room: Room, projector: Projector, x: Int, y: Int) -> Bool {
   reaches(room, @grid, projector, @samples.column + x, @samples.row + y)
 }
+
+// Where a point is, in meters to the right of the picture's lower left corner and above it.
+pub fn Picture.offset_of(self, room: Room, point: WallPoint) -> Vec2<F64> {
+  vec2(point.spot.along, point.height) - @corner(room)
+}
+
+// The same, as parts of the picture's width and height, or none if it's outside the picture.
+pub fn Picture.locate(self, room: Room, point: WallPoint) -> Vec2<F64>? {
+  place = @offset_of(room, point) / @size()
+  if 0.0 <= place.x <= 1.0 and 0.0 <= place.y <= 1.0 { place } else { none }
+}

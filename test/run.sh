@@ -19,10 +19,10 @@ expect_text() {
 }
 
 example="$(dirname "$0")/../examples/hall.json"
-expect_exit 0 "$PROGRAM" "$example"
+expect_exit 0 "$PROGRAM" "$example" pictures
 expect_text out '(3:1)'
 
-expect_exit 2 "$PROGRAM" missing
+expect_exit 2 "$PROGRAM" missing pictures
 expect_text err 'no such file or folder'
 
 expect_exit 0 "$PROGRAM" --help
