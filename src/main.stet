@@ -6,6 +6,7 @@ import ./grid
 import ./hall
 import ./image { Image }
 import ./mask
+import ./pattern
 import ./picture
 import ./plan { Plan }
 import ./report
@@ -37,6 +38,7 @@ fn run(options: Options) {
 fn save_pictures(options: Options, plan: Plan) {
   io.make_folders(options.folder.path())
   for at, projector in plan.room.projectors {
+    save(options, "{projector.name}-grid.ppm", pattern.draw(plan, at))
     save(options, "{projector.name}-mask.ppm", mask.draw(plan, at))
   }
 }

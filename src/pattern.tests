@@ -1,0 +1,30 @@
+import vectors { vec2 }
+import ./hall { Hall, Pillar, Proportions }
+import ./halls { flat, straight }
+
+// On a picture of 12 by 6 meters, whose squares are a meter wide.
+fn shade_at(x: F64, y: F64, pixel_size: F64 = 0.005) -> F64 {
+  shade(vec2(x, y), vec2(12.0, 6.0), pixel_size)
+}
+
+test "the lines, the border, the diagonals and the circle are drawn" {
+  (x, y) = each((4.0, 0.5), (-4.5, 1.0), (6.01, 0.5), (0.5, -3.0), (-3.3, 1.65), (0.7, 2.4))
+  expect shade_at(x, y) == 1.0
+}
+
+test "the rest is dim, and the lines stop at the border" {
+  expect shade_at(4.5, 0.5) == inside_glow
+  expect shade_at(7.0, 0.0) == outside_glow
+}
+
+test "a line doesn't vanish between large pixels" { expect shade_at(4.04, 0.5, 0.1) > 0.5 }
+
+test "each projector has its own color, and leaves pillars dark" {
+  pillar = Pillar { x: -0.35, y: 3.0, diameter: 0.2 }
+  hall = flat([straight("a", 0.05), straight("b", 1.05)], [pillar])
+  plan = Plan(Hall { ..hall, picture: Proportions { wide: 4, high: 1 } })
+  (first, second) = (draw(plan, 0), draw(plan, 1))
+  expect first.color_at(vec2(48.0, 60.0)) == gray(0.0)
+  expect first.color_at(vec2(120.0, 5.0)).dominant_axis() == 0
+  expect second.color_at(vec2(120.0, 5.0)).dominant_axis() == 1
+}
