@@ -38,6 +38,14 @@ test "it says where the picture goes" with scenarios {
   })
 }
 
+test "it warns of a gap that the samples miss" with scenarios {
+  projectors: hall.Projectors = [straight("a", -1.97), straight("b", 2.07)]
+  with_hall(hall.Hall { ..two_projectors(), projectors }, () => {
+    expect run_command("hall.json out").stdout
+      .contains("only just meet 5.00 to 5.10 m along the wall")
+  })
+}
+
 test "it exits with 1 if no picture fits" with scenarios {
   with_hall(flat([straight("a", 20.0)]), () => {
     expect run_command("hall.json out") == refusal(1, "{picture.NothingFits {}}")

@@ -1,5 +1,6 @@
 // What the command prints: enough to mark the picture's place on the wall with tape.
 import ./plan { Plan }
+import ./seams
 import ./shares
 
 pub fn describe(plan: Plan) -> Text {
@@ -16,6 +17,14 @@ pub fn describe(plan: Plan) -> Text {
 
   for at, projector in plan.room.projectors {
     text.add("  {projector.name} {contribution(plan, at)}\n")
+  }
+
+  for seam in seams.find(plan.room, plan.picture) {
+    text.add("""
+      Warning: projectors only just meet {seam.from.to_fixed(2)} to {seam.to.to_fixed(2)} m along the wall, so a dark line may show.
+      Overlap them more, or lower sample_spacing.
+
+      """)
   }
 
   text

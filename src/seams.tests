@@ -1,0 +1,23 @@
+import ./hall { Aim, Hall, Projector, Proportions }
+import ./halls { flat, straight }
+import ./plan { Plan }
+
+fn seams_between(left: Projector, right: Projector) -> List<(F64, F64)> {
+  plan = Plan(Hall { ..flat([left, right]), picture: Proportions { wide: 4, high: 1 } })
+  find(plan.room, plan.picture).map(seam => (seam.from.round_to(6), seam.to.round_to(6)))
+}
+
+test "a gap between two samples is found" {
+  expect seams_between(straight("a", -1.97), straight("b", 2.07)) == [(5.0, 5.1)]
+}
+
+test "an overlap of one sample is enough" {
+  expect seams_between(straight("a", -1.97), straight("b", 1.97)).is_empty()
+}
+
+test "a slanting seam is one stretch" {
+  roll = Aim { roll: 6.0 }
+  left = Projector { ..straight("a", -1.96), aim: roll }
+  right = Projector { ..straight("b", 2.06), aim: roll }
+  expect seams_between(left, right) == [(4.9, 5.2)]
+}
