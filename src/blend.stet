@@ -4,7 +4,7 @@ import vectors { vec2 }
 import ./fade
 import ./grid { meters }
 import ./picture { Picture, is_fully_lit, is_lit }
-import ./room { Projector, Room }
+import ./room { Projector, Room, WallPoint }
 import ./shares { Weight, full, share_out }
 
 // `shares[x][y]` has a share for each projector, at the sample that's x to the right of the
@@ -39,12 +39,18 @@ pub fn Blend.new(room: Room, picture: Picture) -> Blend {
 
 fn fade_of(room: Room, picture: Picture, projector: Projector) -> List<List<fade.Strength>> {
   side = picture.samples.side
-  reached = parallel.filled_by(side, x => {
-    List.filled_by(side, y => picture.is_reached(room, projector, x, y))
+  margins = parallel.filled_by(side, x => {
+    List.filled_by(side, y => margin_at(room, projector, picture.sample(room, x, y)))
   })
 
   cell = vec2(meters(picture.grid.cell_width), meters(picture.grid.cell_height))
-  fade.strengths(reached, cell, min(picture.size().x, picture.size().y) / 3.0)
+  fade.strengths(margins, cell, min(picture.size().x, picture.size().y) / 3.0)
+}
+
+// About how many meters a point is inside the projector's image, or none if it isn't reached.
+fn margin_at(room: Room, projector: Projector, point: WallPoint) -> F64? {
+  pixel = try room.pixel_lighting(projector, point)
+  projector.lens.pixels_from_edge(pixel) * projector.pixel_size(point)
 }
 
 fn column_shares(

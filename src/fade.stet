@@ -7,12 +7,14 @@ const strongest = 65_536
 // It's never 0, so a projector that's alone at its edge can still take the whole share there.
 pub type Strength = Int where 1 <= it <= strongest
 
-// `reached` says which samples the projector lights, with a list for each column. Its strength
-// rises smoothly over `width` meters from the nearest sample that it doesn't. The picture's own
-// border isn't such an edge, since no other projector takes over there.
-pub fn strengths(reached: [List<Bool>], cell: Vec2<F64>, width: F64) -> List<List<Strength>> {
-  var distances =
-    reached.map(column => column.map(is_reached => if is_reached { width } else { 0.0 }))
+// `margins` has a list for each column. It says how many meters each sample is inside the
+// projector's image, or has none if the projector doesn't light it. The strength rises smoothly
+// over `width` meters from where the light ends. It doesn't fall at the picture's own border, since
+// no other projector takes over there.
+pub fn strengths(margins: [List<F64?>], cell: Vec2<F64>, width: F64) -> List<List<Strength>> {
+  var distances = List.filled_by(margins.size, column => {
+    List.filled_by(margins[column].size, row => known_distance(margins, column, row, width))
+  })
 
   // One sweep carries distances up and to the right. Turning the grid around lets the same sweep
   // carry them back.
@@ -23,6 +25,19 @@ pub fn strengths(reached: [List<Bool>], cell: Vec2<F64>, width: F64) -> List<Lis
   }
 
   distances.map(column => column.map(distance => strength(distance / width)))
+}
+
+// Beside an unlit sample, the margin says where in between the light ends. Counting from the unlit
+// sample alone would turn a slanting edge into stairs.
+fn known_distance(margins: [List<F64?>], column: Int, row: Int, width: F64) -> F64 {
+  margin = margins[column][row] else return 0.0
+  for x in max(column - 1, 0)..min(column + 2, margins.size) {
+    for y in max(row - 1, 0)..min(row + 2, margins[x].size) {
+      if margins[x][y] is none { return min(margin, width) }
+    }
+  }
+
+  width
 }
 
 // Lowers each distance to that of a neighbor that's already been visited, plus the step from it.

@@ -50,6 +50,11 @@ pub fn Lens.pixel_toward(self, point: Vec3<F64>) -> Vec2<F64>? {
   if depth > 0.0 and is_inside { pixel } else { none }
 }
 
+// How many pixels a place in the image is from its nearest edge.
+pub fn Lens.pixels_from_edge(self, pixel: Vec2<F64>) -> F64 {
+  min(min(pixel.x, F64(@pixels.width) - pixel.x), min(pixel.y, F64(@pixels.height) - pixel.y))
+}
+
 // The square meters that one pixel covers at a point on an upright surface.
 pub fn Lens.pixel_area(self, point: Vec3<F64>, normal: Vec2<F64>) -> F64 {
   path = point - @position

@@ -30,9 +30,12 @@ pub fn draw(plan: Plan, at: Int) -> Image {
       :lost => return tint * outside_glow
     }
 
-    pixel_size = projector.lens.pixel_area(point.position(), point.spot.normal).sqrt()
     size = plan.picture.size()
-    tint * shade(plan.picture.offset_of(plan.room, point) - size / 2.0, size, pixel_size)
+    tint * shade(
+      plan.picture.offset_of(plan.room, point) - size / 2.0,
+      size,
+      projector.pixel_size(point),
+    )
   })
 }
 

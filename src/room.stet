@@ -36,6 +36,11 @@ pub fn Projector.lux_on(self, point: WallPoint) -> F64 {
   lumens_per_pixel / @lens.pixel_area(point.position(), point.spot.normal)
 }
 
+// About how many meters across one pixel is, where it lands on a point.
+pub fn Projector.pixel_size(self, point: WallPoint) -> F64 {
+  @lens.pixel_area(point.position(), point.spot.normal).sqrt()
+}
+
 // Whether any point of the straight line from the projector to the spot is in a pillar.
 pub fn Room.is_shadowed(self, projector: Projector, spot: Spot) -> Bool {
   claim result == any pillar in @pillars {
