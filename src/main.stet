@@ -9,6 +9,7 @@ import ./mask
 import ./pattern
 import ./picture
 import ./plan { Plan }
+import ./preview
 import ./report
 
 // Fits one even picture to a wall that several projectors light.
@@ -31,16 +32,20 @@ fn run(options: Options) {
     }
   }
 
-  save_pictures(options, plan) catch e { fail Failure.write_failed("{e}") }
+  save_pictures(options, described, plan) catch e { fail Failure.write_failed("{e}") }
   io.write_stdout(report.describe(plan)) catch e { fail Failure.write_failed("{e}") }
 }
 
-fn save_pictures(options: Options, plan: Plan) {
+fn save_pictures(options: Options, described: hall.Hall, plan: Plan) {
   io.make_folders(options.folder.path())
+  grids = List.filled_by(plan.room.projectors.size, at => pattern.draw(plan, at))
+  masks = List.filled_by(plan.room.projectors.size, at => mask.draw(plan, at))
   for at, projector in plan.room.projectors {
-    save(options, "{projector.name}-grid.ppm", pattern.draw(plan, at))
-    save(options, "{projector.name}-mask.ppm", mask.draw(plan, at))
+    save(options, "{projector.name}-grid.ppm", grids[at])
+    save(options, "{projector.name}-mask.ppm", masks[at])
   }
+
+  save(options, "preview.ppm", preview.draw(described, plan, grids, masks))
 }
 
 fn save(options: Options, name: Str, image: Image) {

@@ -62,13 +62,16 @@ test "it exits with 2 if the hall can't be used" with scenarios {
   })
 }
 
-test "it saves pictures of each projector's size" with scenarios {
+test "it saves pictures of each projector's size, and a preview" with scenarios {
   with_hall(two_projectors(), () => {
     expect run_command("hall.json new/out").exit_code == 0
     for name in ["a-grid", "a-mask", "b-grid", "b-mask"] {
       saved = read_file_bytes("new/out/{name}.ppm") else panic("{name} is missing")
       expect saved.strip_prefix("P6\n160 120\n255\n")?.size == 160 * 120 * 3
     }
+
+    preview = read_file_bytes("new/out/preview.ppm") else panic("the preview is missing")
+    expect preview.strip_prefix("P6\n1280 1028\n255\n")?.size == 1280 * 1028 * 3
   })
 }
 

@@ -1,0 +1,107 @@
+// What someone in the audience sees of the hall.
+import vectors { Vec2, Vec3, vec2, vec3 }
+import ./hall { Aim, Hall, Pillar, Pixels }
+import ./image { Color, gray }
+import ./lens { Lens }
+import ./plan { Plan }
+import ./room { WallPoint }
+
+const seated_eye_height = 1.2
+
+// The view is never wider than about 135 degrees, even if that cuts off some of the picture.
+const steepest_slope = 2.4
+
+pub data View { camera: Lens, pillars: List<Pillar> }
+
+// Looks level from the seat toward the picture's middle, and zooms to fit the picture.
+pub fn View.new(hall: Hall, plan: Plan, pixels: Pixels) -> View {
+  last = plan.picture.samples.side - 1
+  middle = plan.picture.sample(plan.room, last / 2, 0)
+  seat = hall.seat?.point() else usual_seat(plan, middle)
+  toward = middle.spot.place - seat.xy()
+  turn = toward.x.atan2(toward.y)
+  forward = vec2(turn.sin(), turn.cos())
+
+  var widest = 0.0, lowest = steepest_slope, highest = -steepest_slope
+  for x in 0..=last {
+    for y in [0, last] {
+      path = plan.picture.sample(plan.room, x, y).position() - seat
+      depth = max(path.xy().dot(forward), 0.001)
+      slope = (vec2(path.xy().cross(forward), path.z) / depth).map(part => {
+        part.clamp(-steepest_slope, steepest_slope)
+      })
+
+      (widest, lowest, highest) =
+        (max(widest, slope.x.abs()), min(lowest, slope.y), max(highest, slope.y))
+    }
+  }
+
+  // These are the view's size at a distance of 1, with some of the hall around the picture.
+  shape = F64(pixels.width) / F64(pixels.height)
+  width = max(2.4 * widest, 1.35 * (highest - lowest) * shape).clamp(0.001, 2.0 * steepest_slope)
+  shift = (lowest + highest) / 2.0 / (width / shape)
+  camera = Lens(seat, Aim { turn: turn.to_degrees() }, pixels, 1.0 / width, shift)
+  View { camera, pillars: hall.pillars }
+}
+
+// Straight out from the picture's middle, by its longer side, or less if the wall curls around.
+fn usual_seat(plan: Plan, middle: WallPoint) -> Vec3<F64> {
+  (place, normal) = (middle.spot.place, middle.spot.normal)
+  var distance = plan.picture.size().max_abs_component()
+  if plan.room.wall.first_hit(place + normal * 0.001, normal) is some(hit) {
+    distance = min(distance, 0.9 * hit.reach)
+  }
+
+  Vec3.of(place + normal * distance, seated_eye_height)
+}
+
+// The light that arrives through a place in the view, where 1 is white. `projected` gives the light
+// that the projectors put on a point of the wall.
+pub fn View.light_at(
+  self,
+  plan: Plan,
+  pixel: Vec2<F64>,
+  projected: fn(WallPoint) -> Color,
+) -> Color {
+  (eye, ray) = (@camera.position, @camera.ray(pixel))
+  var light = vec3(0.002, 0.002, 0.004), nearest = F64.infinity()
+  if ray.z < 0.0 and eye.z > 0.0 {
+    nearest = -eye.z / ray.z
+    light = vec3(0.013, 0.009, 0.006)
+  }
+
+  wall = plan.room.wall
+  if wall.first_hit(eye.xy(), ray.xy()) is some(hit) and hit.reach < nearest {
+    point = WallPoint { spot: hit.spot, height: eye.z + ray.z * hit.reach }
+    if point.height <= wall.top {
+      nearest = hit.reach
+      is_usable = point.height >= wall.bottom and hit.spot.faces(eye.xy())
+      light = if is_usable { gray(0.012) + projected(point) } else { vec3(0.007, 0.006, 0.007) }
+    }
+  }
+
+  for pillar in @pillars {
+    reach = entry(pillar, eye.xy(), ray.xy()) else continue
+    if reach < nearest {
+      nearest = reach
+
+      // The picture lights a pillar from behind, so it's palest at its edges.
+      outward = (eye.xy() + ray.xy() * reach - pillar.center()).normalize_or_zero()
+      light =
+        vec3(1.0, 0.9, 0.85) * (0.006 + 0.04 * outward.cross(ray.xy().normalize_or_zero()).powi(4))
+    }
+  }
+
+  light
+}
+
+// How far along a ray it enters a pillar.
+fn entry(pillar: Pillar, origin: Vec2<F64>, direction: Vec2<F64>) -> F64? {
+  to_center = pillar.center() - origin
+  inside = (pillar.diameter / 2.0).powi(2) * direction.length_squared()
+    - to_center.cross(direction).powi(2)
+  if inside < 0.0 { return none }
+
+  reach = (to_center.dot(direction) - inside.sqrt()) / direction.length_squared()
+  if reach > 0.0 { reach } else { none }
+}
