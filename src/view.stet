@@ -44,9 +44,22 @@ pub fn View.new(hall: Hall, plan: Plan, pixels: Pixels) -> View {
   View { camera, pillars: hall.pillars }
 }
 
-// Straight out from the picture's middle, by its longer side, or less if the wall curls around.
+// Out from the picture's middle, by its longer side, or less if the wall curls around. It goes the
+// way that the picture faces as a whole, so that a bump in the middle doesn't send it to one side.
 fn usual_seat(plan: Plan, middle: WallPoint) -> Vec3<F64> {
-  (place, normal) = (middle.spot.place, middle.spot.normal)
+  var facing = vec2(0.0, 0.0)
+  for x in 0..plan.picture.samples.side {
+    facing += plan.picture.sample(plan.room, x, 0).spot.normal
+  }
+
+  // A picture that goes all the way around faces no way as a whole.
+  normal = if facing.dot(middle.spot.normal) > 1.0 {
+    facing / facing.length()
+  } else {
+    middle.spot.normal
+  }
+
+  place = middle.spot.place
   var distance = plan.picture.size().max_abs_component()
   if plan.room.wall.first_hit(place + normal * 0.001, normal) is some(hit) {
     distance = min(distance, 0.9 * hit.reach)

@@ -35,3 +35,10 @@ test "the picture doesn't show through the back of the wall" {
     seat: Position { x: 0.0, y: 9.0, z: 1.2 },
   })
 }
+
+test "a kink in the middle of the wall doesn't move the usual seat to one side" {
+  var kinked = flat([straight("a", 0.05)])
+  kinked.wall.points.insert(1, hall.WallPoint { x: -0.2, y: 6.0 })
+  kinked.wall.points.insert(2, hall.WallPoint { x: 0.3, y: 6.3 })
+  expect View(kinked, Plan(kinked), pixels).camera.position.x.abs() < 0.5
+}
