@@ -20,7 +20,12 @@ expect_text() {
 
 example="$(dirname "$0")/../examples/hall.json"
 expect_exit 0 "$PROGRAM" "$example" pictures
-expect_text out '(3:1)'
+expect_text out '8.90 m wide and 2.97 m high (3:1)'
+test "$(ls pictures | wc -l)" -eq 7
+
+# A second run makes the very same files.
+expect_exit 0 "$PROGRAM" "$example" again
+diff -r pictures again
 
 expect_exit 2 "$PROGRAM" missing pictures
 expect_text err 'no such file or folder'
