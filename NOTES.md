@@ -5,6 +5,11 @@
   light on the wall, so the masks also dim whatever is brighter than the picture's dimmest point.
 - **What is a rectangle on a curved wall?** Taken as a poster pasted on it: its width is measured
   along the curve. It isn't corrected to look flat from one seat.
+- **Is a picture "fully lit" if a gap runs between its samples?** Taken as yes, since the spec goes by
+  samples. The report warns wherever no one projector lights all four corners of a cell. It doesn't
+  notice a shadow that's thinner than a cell, such as a pole's.
+- **Should it warp the travel pictures too?** The spec only lists grids, masks and a preview, so it
+  doesn't. A show needs a player that warps each picture to match the grid.
 
 ## Rules that must always hold
 1. At every sampled point in the picture, the projectors' whole-number shares add up to the same
@@ -12,5 +17,22 @@
 2. A projector gets no share where a pillar blocks it, or anywhere else that its light doesn't reach.
 3. The picture has exactly the proportions that I asked for.
 4. The picture contains no unlit sample, and no larger one on the sampling grid is fully lit.
-5. With the masks on, a white picture is equally bright all over, and nothing spills outside it.
+5. With the masks on, a white picture is equally bright wherever it's lit, and nothing spills
+   outside it.
 6. Where projectors overlap, their alignment grids land on top of each other.
+
+## Other rules
+- The sampling grid's cells have the picture's proportions, and start at the wall's lower left.
+- Of equally large pictures, the one nearest the wall's middle wins, then the leftmost and lowest.
+- Any light counts as lit, however slanting, so the largest picture may be a dim one.
+- Pillars are 2 mm thicker all around than entered. They and the wall block light at every height.
+- Projectors are ideal: even across the image, of one color, and with a true black.
+- In an overlap, a projector's share follows its light there, and fades over a third of the picture's
+  shorter side toward its edges and shadows.
+- A projector that lights none of the picture is named in the report, and still gets its files.
+- The grids are red, green, blue, yellow, magenta and cyan, in the projectors' order, and then repeat.
+- An unknown field, a projector inside a pillar, and names that differ only in case are refused.
+- So is a number far outside any real hall: a length over 1,000 m, a side of over 16,384 pixels, or
+  over 25 million samples. The message gives the range.
+- Each file is replaced whole, but a run that fails may leave some old and some new. Other files in
+  the folder are left alone, and the hall's file is never overwritten.
