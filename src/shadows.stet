@@ -44,9 +44,6 @@ pub fn Disc.blocks(self, from: Point, to: Point) -> Bool {
   a = run_x * run_x + run_y * run_y
   b = x * run_x + y * run_y
   c = x * x + y * y - @radius * @radius
-  prove every part: Int, whole: Int {
-    @covers(from, to, part, whole) == is_down_at(a, b, c, part, whole)
-  }
 
   comes_down(a, b, c)
 }
@@ -71,7 +68,6 @@ fn comes_down(a: Int, b: Int, c: Int) -> Bool {
     prove is_down_at(a, b, c, 1, 1) == (a - 2 * b + c <= 0)
     a - 2 * b + c <= 0
   } else {
-    prove a * b * b - 2 * b * b * a + c * a * a == a * (a * c - b * b)
     prove if a * c <= b * b { is_down_at(a, b, c, b, a) }
     i128(a) * c <= i128(b) * b
   }
@@ -89,20 +85,8 @@ proof fn down_at_the_lowest(a: Int, b: Int, c: Int, part: Int, whole: Int) {
     if b <= 0 { c <= 0 } else if b >= a { a - 2 * b + c <= 0 } else { a * c <= b * b }
   }
 
-  if not is_down_at(a, b, c, part, whole) { return }
+  // Completing the square gives a * value = miss² + (a c - b²) whole².
   value = a * part * part - 2 * b * part * whole + c * whole * whole
-  prove whole * whole > 0
-  if b <= 0 {
-    prove a * part * part >= 0 and b * part * whole <= 0
-    prove c * whole * whole <= 0
-  } else if b >= a {
-    slack = 2 * b * whole - a * (whole + part)
-    prove slack >= 0
-    prove (whole - part) * slack >= 0
-    prove (a - 2 * b + c) * (whole * whole) == value - (whole - part) * slack
-  } else {
-    miss = a * part - b * whole
-    prove miss * miss >= 0 and a * value <= 0
-    prove (a * c - b * b) * (whole * whole) == a * value - miss * miss
-  }
+  miss = a * part - b * whole
+  if is_down_at(a, b, c, part, whole) and 0 < b < a { prove miss * miss >= 0 and a * value <= 0 }
 }

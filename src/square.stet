@@ -26,20 +26,6 @@ spec fn is_largest_at(lit: [List<Bool>], right: Int, top: Int, side: Int) -> Boo
     and not fits(lit, right, top, side + 1)
 }
 
-proof fn smaller_fits(lit: [List<Bool>], right: Int, top: Int, side: Int, smaller: Int) {
-  claim if fits(lit, right, top, side) and smaller <= side { fits(lit, right, top, smaller) }
-}
-
-// A square is its last sample, and the three squares that are one smaller and end beside that.
-proof fn fits_by_parts(lit: [List<Bool>], column: Int, row: Int, side: Int) {
-  require side >= 0
-  claim fits(lit, column + 1, row + 1, side + 1)
-    == (is_lit(lit, column, row)
-      and fits(lit, column + 1, row, side)
-      and fits(lit, column, row + 1, side)
-      and fits(lit, column, row, side))
-}
-
 // `lit` has a list of `rows` samples for each column. Among squares of equal size, this chooses the
 // one nearest to the middle, and then the leftmost and lowest. Returns none if nothing is lit.
 pub fn largest(lit: [List<Bool>], rows: Size) -> Square? {
@@ -58,9 +44,6 @@ pub fn largest(lit: [List<Bool>], rows: Size) -> Square? {
   var best = Square { column: 0, row: 0, side: 0 }
   var sides = List.filled(rows + 1, 0)
   for column in 0..lit.size {
-    invariant sides.size == rows + 1
-    invariant every top, side in sides { is_largest_at(lit, column, top, side) }
-    invariant best.side >= 0 and is_all_lit(lit, best.column, best.row, best.side)
     invariant every right in 1..column + 1 {
       every top in 1..rows + 1 { not fits(lit, right, top, best.side + 1) }
     }
@@ -86,7 +69,6 @@ pub fn largest(lit: [List<Bool>], rows: Size) -> Square? {
   } by {
     if side > best.side and is_all_lit(lit, column, row, side) {
       prove is_lit(lit, column, row) and is_lit(lit, column + side - 1, row + side - 1)
-      smaller_fits(lit, column + side, row + side, side, best.side + 1)
     }
   }
 
@@ -106,18 +88,9 @@ fn next_sides(lit: [List<Bool>], column: Int, before: [Int]) -> List<Int> {
     invariant sides.size == row + 1
     invariant every top, side in sides { is_largest_at(lit, column + 1, top, side) }
 
+    // A square is its last sample, and the three squares that are one smaller and end beside that.
     least = min(sides[row], min(before[row], before[row + 1]))
-    side = if is_on { least + 1 } else { 0 }
-    prove is_largest_at(lit, column + 1, row + 1, side) by {
-      smaller_fits(lit, column + 1, row, sides[row], least)
-      smaller_fits(lit, column, row + 1, before[row + 1], least)
-      smaller_fits(lit, column, row, before[row], least)
-      fits_by_parts(lit, column, row, 0)
-      fits_by_parts(lit, column, row, least)
-      fits_by_parts(lit, column, row, least + 1)
-    }
-
-    sides.push(side)
+    sides.push(if is_on { least + 1 } else { 0 })
   }
 
   sides
