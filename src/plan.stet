@@ -2,9 +2,10 @@
 import ./blend { Blend }
 import ./grid { Grid }
 import ./hall { Hall }
-import ./picture { Picture }
+import ./picture { Picture, is_fully_lit }
 import ./room { Room }
 import ./shadows { Disc }
+import ./square { Square }
 
 pub data Plan { room: Room, picture: Picture, blend: Blend }
 
@@ -20,6 +21,19 @@ pub fn Plan.new(hall: Hall) -> Plan {
     rectangle = result.picture.rectangle
     rectangle.width > 0
       and rectangle.width * hall.picture.high == rectangle.height * hall.picture.wide
+  }
+
+  // It has no unlit sample, and nothing larger is fully lit.
+  claim if succeeds {
+    is_fully_lit(result.room, result.picture.grid, result.picture.samples)
+  }
+
+  claim if succeeds {
+    every other: Square {
+      if is_fully_lit(result.room, result.picture.grid, other) {
+        other.side <= result.picture.samples.side
+      }
+    }
   }
 
   // At every sample of the picture, the shares add up to the full total.
