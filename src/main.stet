@@ -37,6 +37,20 @@ fn run(options: Options) {
 }
 
 fn save_pictures(options: Options, described: hall.Hall, plan: Plan) {
+  // A file holds what its name says, and the preview is made from the same grids and masks.
+  claim before save(_, name, image) {
+    name == "preview.ppm" or any at, projector in plan.room.projectors {
+      (name == "{projector.name}-grid.ppm" and image == pattern.draw(plan, at))
+        or (name == "{projector.name}-mask.ppm" and image == mask.draw(plan, at))
+    }
+  }
+
+  claim before preview.draw(_, _, grids, masks) {
+    every at in 0..plan.room.projectors.size {
+      grids[at] == pattern.draw(plan, at) and masks[at] == mask.draw(plan, at)
+    }
+  }
+
   io.make_folders(options.folder.path())
   grids = List.filled_by(plan.room.projectors.size, at => pattern.draw(plan, at))
   masks = List.filled_by(plan.room.projectors.size, at => mask.draw(plan, at))
@@ -49,6 +63,12 @@ fn save_pictures(options: Options, described: hall.Hall, plan: Plan) {
 }
 
 fn save(options: Options, name: Str, image: Image) {
+  claim before io.save(path, bytes, _) {
+    bytes == image.ppm() and io.is_same_file(path, _) returned false
+  }
+
+  claim if succeeds { io.save returned _ }
+
   path: Path = "{options.folder.path()}/{name}"
 
   // The hall's description is the one thing here that can't be made again.

@@ -75,6 +75,56 @@ test "it saves pictures of each projector's size, and a preview" with scenarios 
   })
 }
 
+fn saved(name: Str) -> List<u8> {
+  read_file_bytes("out/{name}.ppm") else panic("{name} is missing")
+}
+
+// The red, green and blue of one pixel, in a saved picture that's `width` pixels wide.
+fn saved_pixel(name: Str, width: Int, x: Int, y: Int) -> List<u8> {
+  file = saved(name)
+  (_, some(pixels)) = file.cut_bytes("\n255\n") else panic("{name} has no header")
+  copy pixels[3 * (y * width + x)..][..3]
+}
+
+test "each file holds the picture that it's named for" with scenarios {
+  var described = two_projectors()
+  described.projectors.push(straight("stray", 20.0))
+  described.seat = hall.Position { x: 1.0, y: -3.0, z: 1.5 }
+  plan = Plan(described)
+  grids = List.filled_by(3, at => pattern.draw(plan, at))
+  masks = List.filled_by(3, at => mask.draw(plan, at))
+  with_hall(described, () => {
+    expect run_command("hall.json out").exit_code == 0
+    for at, name in ["a", "b", "stray"] {
+      expect saved("{name}-grid") == grids[at].ppm()
+      expect saved("{name}-mask") == masks[at].ppm()
+    }
+
+    expect saved("preview") == preview.draw(described, plan, grids, masks).ppm()
+  })
+}
+
+test "the saved grids are colored, the masks are gray, and the preview has both" with scenarios {
+  with_hall(two_projectors(), () => {
+    expect run_command("hall.json out").exit_code == 0
+
+    // These pixels land between the grid's lines, where only one projector reaches. b has twice
+    // the lumens, and half of full light is a signal of 186.1.
+    expect saved_pixel("a-grid", 160, 40, 50) == [77, 19, 15]
+    expect saved_pixel("b-grid", 160, 119, 50) == [15, 77, 19]
+    expect saved_pixel("a-mask", 160, 40, 50) == [255, 255, 255]
+    expect saved_pixel("b-mask", 160, 119, 50) == [186, 186, 186]
+
+    // Above are a's red grid and b's green one. Below is a blue sky, equally bright on both sides.
+    (left, right) = (saved_pixel("preview", 1280, 340, 100), saved_pixel("preview", 1280, 939, 100))
+    expect left[0] > 2 * Int(left[1]) and right[1] > 2 * Int(right[0])
+    for x in [340, 939] {
+      sky = saved_pixel("preview", 1280, x, 616)
+      expect sky[0] < sky[1] < sky[2] and 190 < sky[2] < 210
+    }
+  })
+}
+
 test "it exits with 3 if it can't save, and never saves over the hall" with scenarios {
   with_hall(two_projectors(), () => {
     expect run_command("hall.json hall.json").exit_code == 3
