@@ -36,11 +36,32 @@ TooManySamples is Shown {
 pub fn meters(nanometers: Int) -> F64 { F64(nanometers) / nanometers_per_meter }
 
 fn nanometers(length: F64) -> Int {
+  claim F64(result) == (length * 1e9).round()
+  claim if length >= 0.0 { result >= 0 }
+
   (length * nanometers_per_meter).round().to_int() else panic("a wall's size is in range")
+}
+
+// Whether the grid has every sample that's on the wall's usable band, and no other.
+pub spec fn Grid.covers(self, wall: Wall) -> Bool {
+  is_spanned(wall.length, @columns, @cell_width)
+    and is_spanned(wall.top - wall.bottom, @rows, @cell_height)
+}
+
+// Whether the last of `count` samples is within a length, and one more would be past its end.
+spec fn is_spanned(length: F64, count: Int, step: Int) -> Bool {
+  if length >= 0.0 { (count - 1) * step <= nanometers(length) < count * step }
+}
+
+// Whether a cell's longer side is the spacing, less what it takes to keep the proportions exact.
+pub spec fn Grid.is_spaced(self, spacing: Length) -> Bool {
+  short_by = nanometers(spacing) - max(@cell_width, @cell_height)
+  0 <= short_by < max(@proportions.wide, @proportions.high)
 }
 
 pub fn Grid.new(wall: Wall, proportions: Proportions, spacing: Length) -> Grid {
   claim if succeeds { result.proportions == proportions }
+  claim if succeeds { result.covers(wall) and result.is_spaced(spacing) }
 
   // Lowest terms give 1920:1080 the same grid as 16:9.
   common = proportions.wide.gcd(proportions.high)
@@ -51,17 +72,40 @@ pub fn Grid.new(wall: Wall, proportions: Proportions, spacing: Length) -> Grid {
   }
 
   (cell_width, cell_height) = (unit * wide, unit * high)
-  columns = nanometers(wall.length) / cell_width + 1
-  rows = nanometers(wall.top - wall.bottom) / cell_height + 1
+
+  // The proof of `is_spaced` is slow without these.
+  prove wide <= proportions.wide and high <= proportions.high
+  prove max(cell_width, cell_height) == unit * max(wide, high)
+
+  columns = samples_along(wall.length, cell_width)
+  rows = samples_along(wall.top - wall.bottom, cell_height)
   if i128(columns) * rows > max_samples { fail TooManySamples {} }
   Grid { proportions, cell_width, cell_height, columns, rows }
 }
 
+fn samples_along(length: F64, step: Int) -> Int {
+  proved require step > 0
+  claim is_spanned(length, result, step)
+
+  nanometers(length) / step + 1
+}
+
 pub fn Grid.sample(self, wall: Wall, column: Int, row: Int) -> WallPoint {
+  claim identical(result.spot, wall.spot_at(F64(column * @cell_width) / 1e9))
+  claim identical(result.height, wall.bottom + F64(row * @cell_height) / 1e9)
+
   WallPoint {
     spot: wall.spot_at(meters(column * @cell_width)),
     height: wall.bottom + meters(row * @cell_height),
   }
+}
+
+// Whether the rectangle's corners are the square's corner samples.
+pub spec fn Grid.spans(self, rectangle: Rectangle, square: Square) -> Bool {
+  rectangle.left == square.column * @cell_width
+    and rectangle.bottom == square.row * @cell_height
+    and rectangle.left + rectangle.width == (square.column + square.side - 1) * @cell_width
+    and rectangle.bottom + rectangle.height == (square.row + square.side - 1) * @cell_height
 }
 
 // The rectangle whose corners are the square's corner samples.

@@ -20,3 +20,11 @@ test "the spacing is a cell's longer side" {
 test "a grid that wouldn't fit in memory is refused" {
   expect grid_for(1, each(1, 1_000_000), 0.001) fails TooManySamples {}
 }
+
+test "a grid of just the largest size is accepted" {
+  points: hall.WallPoints = [hall.WallPoint { x: 0.0, y: 6.0 }, hall.WallPoint { x: 49.99, y: 6.0 }]
+  square = Proportions { wide: 1, high: 1 }
+  grid = Grid(Wall(hall.WallShape { points, top: 49.99 }), square, 0.01)
+  expect grid.columns * grid.rows == 25_000_000
+  expect Grid(Wall(hall.WallShape { points, top: 50.0 }), square, 0.01) fails TooManySamples {}
+}

@@ -6,6 +6,7 @@ import ./picture { Picture, is_fully_lit }
 import ./room { Room }
 import ./shadows { Disc }
 import ./square { Square }
+import ./wall { Wall }
 
 pub data Plan { room: Room, picture: Picture, blend: Blend }
 
@@ -14,6 +15,18 @@ pub fn Plan.new(hall: Hall) -> Plan {
   claim if succeeds {
     result.room.projectors.size == hall.projectors.size
       and result.room.pillars == hall.pillars.map(pillar => Disc.around(pillar))
+  }
+
+  // The samples cover the whole of the hall's wall, as closely as its file asks.
+  claim if succeeds {
+    identical(result.room.wall, Wall(hall.wall))
+      and result.picture.grid.covers(result.room.wall)
+      and result.picture.grid.is_spaced(hall.sample_spacing)
+  }
+
+  // The claims below are about the picture's samples, and those are just the ones in its rectangle.
+  claim if succeeds {
+    result.picture.grid.spans(result.picture.rectangle, result.picture.samples)
   }
 
   // The picture has the proportions that the hall's file asks for.
@@ -32,6 +45,15 @@ pub fn Plan.new(hall: Hall) -> Plan {
     every other: Square {
       if is_fully_lit(result.room, result.picture.grid, other) {
         other.side <= result.picture.samples.side
+      }
+    }
+  }
+
+  // Once a hall has a grid, it's only refused if not one cell is lit.
+  claim if Grid(Wall(hall.wall), hall.picture, hall.sample_spacing) returns its_grid {
+    if Room(hall) returns its_room {
+      every other: Square {
+        if other.side >= 2 and is_fully_lit(its_room, its_grid, other) { succeeds }
       }
     }
   }

@@ -24,6 +24,8 @@ pub data Hit { reach: F64, spot: Spot }
 type Piece { middle: Spot, tangent: Vec2<F64>, curvature: F64, half_length: F64 }
 
 pub fn Wall.new(shape: WallShape) -> Wall {
+  claim result.bottom == shape.bottom and result.top == shape.top
+
   var pieces = List<Piece>(), length = 0.0
   for at in 1..shape.points.size {
     piece = Piece.between(shape.points[at - 1], shape.points[at], length)
