@@ -28,9 +28,62 @@ pub spec fn is_fair_everywhere(room: Room, picture: Picture, shares: [List<List<
   }
 }
 
+// The brightest picture in which a projector that has `most` lux for a point can give its share.
+fn limit(most: F64, share: Int) -> F64 {
+  // Its share of that is all that it has, to within rounding. The range runs from far below
+  // starlight to far above sunlight.
+  claim if 0 < share <= full and 1e-30 <= most <= 1e30 {
+    (result * F64(share) / 1e6 - most).abs() <= most * 1e-12
+  }
+
+  most * F64(full) / F64(share)
+}
+
+spec fn limit_at(room: Room, picture: Picture, x: Int, y: Int, at: Int, share: Int) -> F64 {
+  limit(room.projectors[at].lux_on(picture.sample(room, x, y)), share)
+}
+
+spec fn can_give(room: Room, picture: Picture, x: Int, y: Int, shares: [Int], lux: F64) -> Bool {
+  shares.size <= room.projectors.size and every at, share in shares {
+    if share > 0 { not (lux > limit_at(room, picture, x, y, at, share)) }
+  }
+}
+
+// Whether a picture of this many lux asks no projector for more light than it has at any sample.
+pub spec fn is_affordable(
+  room: Room,
+  picture: Picture,
+  shares: [List<List<Int>>],
+  lux: F64,
+) -> Bool {
+  not lux.is_nan() and every x, column in shares {
+    every y, sample in column { can_give(room, picture, x, y, sample, lux) }
+  }
+}
+
+// Whether the projector that's said to limit the picture gives all that it has at some sample.
+pub spec fn is_brightest(
+  room: Room,
+  picture: Picture,
+  shares: [List<List<Int>>],
+  brightness: Brightness,
+) -> Bool {
+  at = brightness.limited_by
+  brightness.lux == F64.infinity()
+    or 0 <= at < room.projectors.size and any x, column in shares {
+      any y, sample in column {
+        at < sample.size
+          and sample[at] > 0
+          and brightness.lux == limit_at(room, picture, x, y, at, sample[at])
+      }
+    }
+}
+
 pub fn Blend.new(room: Room, picture: Picture) -> Blend {
   proved require is_fully_lit(room, picture.grid, picture.samples)
   claim is_fair_everywhere(room, picture, result.shares)
+  claim is_affordable(room, picture, result.shares, result.brightness.lux)
+  claim is_brightest(room, picture, result.shares, result.brightness)
 
   fades = parallel.map(room.projectors, projector => fade_of(room, picture, projector))
   shares = parallel.filled_by(picture.samples.side, x => column_shares(room, picture, x, fades))
@@ -102,13 +155,32 @@ fn bid(lux: F64, strength: fade.Strength) -> Weight {
 }
 
 fn brightest(room: Room, picture: Picture, shares: [List<List<Int>>]) -> Brightness {
+  proved require is_fair_everywhere(room, picture, shares)
+  claim is_affordable(room, picture, shares, result.lux)
+  claim is_brightest(room, picture, shares, result)
+
   var brightness = Brightness { lux: F64.infinity(), limited_by: 0 }
   for x, column in shares {
+    invariant is_affordable(room, picture, shares[..x], brightness.lux)
+    invariant is_brightest(room, picture, shares, brightness)
+
     for y, sample in column {
+      invariant is_affordable(room, picture, shares[..x], brightness.lux)
+      invariant every below in 0..y {
+        can_give(room, picture, x, below, column[below], brightness.lux)
+      }
+
+      invariant is_brightest(room, picture, shares, brightness)
+
       point = picture.sample(room, x, y)
+      spec earlier = brightness.lux
       for at, share in sample {
+        invariant brightness.lux <= earlier
+        invariant can_give(room, picture, x, y, sample[..at], brightness.lux)
+        invariant is_brightest(room, picture, shares, brightness)
+
         if share == 0 { continue }
-        lux = room.projectors[at].lux_on(point) * F64(full) / F64(share)
+        lux = limit(room.projectors[at].lux_on(point), share)
         if lux < brightness.lux { brightness = Brightness { lux, limited_by: at } }
       }
     }

@@ -76,6 +76,13 @@ pub fn Plan.new(hall: Hall) -> Plan {
     }
   }
 
+  // The picture asks no projector for more light than it has, and couldn't be any brighter.
+  claim if succeeds {
+    (shares, brightness) = (result.blend.shares, result.blend.brightness)
+    blend.is_affordable(result.room, result.picture, shares, brightness.lux)
+      and blend.is_brightest(result.room, result.picture, shares, brightness)
+  }
+
   room = Room(hall)
   grid = Grid(room.wall, hall.picture, hall.sample_spacing)
   chosen = picture.choose(room, grid)
