@@ -38,6 +38,13 @@ test "it says where the picture goes" with scenarios {
   })
 }
 
+test "the brightness that it prints is never more than the projectors have" with scenarios {
+  // 1,199.6 lumens on 12 square meters are 99.97 lux.
+  with_hall(flat([straight("a", 0.05, 1199.6)]), () => {
+    expect run_command("hall.json out").stdout.contains("Brightness: 99.9 lux, limited by a\n")
+  })
+}
+
 test "it warns of a gap that the samples miss" with scenarios {
   projectors: hall.Projectors = [straight("a", -1.97), straight("b", 2.07)]
   with_hall(hall.Hall { ..two_projectors(), projectors }, () => {

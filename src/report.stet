@@ -11,7 +11,7 @@ pub fn describe(plan: Plan) -> Text {
     Picture:    {size.x.to_fixed(2)} m wide and {size.y.to_fixed(2)} m high ({proportions.wide}:{proportions.high})
     Left edge:  {corner.x.to_fixed(2)} m along the wall, which is {plan.room.wall.length.to_fixed(2)} m long
     Lower edge: {corner.y.to_fixed(2)} m above the floor
-    Brightness: {brightness.lux.to_fixed(1)} lux, limited by {plan.room.projectors[brightness.limited_by].name}
+    Brightness: {rounded_down(brightness.lux).to_fixed(1)} lux, limited by {plan.room.projectors[brightness.limited_by].name}
 
     """
 
@@ -28,6 +28,14 @@ pub fn describe(plan: Plan) -> Text {
   }
 
   text
+}
+
+// To a tenth of a lux. Rounding up would promise light that the projectors don't have.
+fn rounded_down(lux: F64) -> F64 {
+  claim if 0.0 <= lux <= 1e12 { lux - 0.101 <= result <= lux * (1.0 + 1e-9) + 1e-12 }
+
+  // The optics may work out an exact 100 as 99.999999999999.
+  (lux * 10.000_000_001).floor() / 10.0
 }
 
 fn contribution(plan: Plan, projector: Int) -> Text {
