@@ -1,9 +1,10 @@
-// Checks the finished pictures against a plain model of the hall, which shares no geometry with the
-// program. It throws each pixel's lumens at the wall, and adds up what arrives.
+// Checks the finished pictures against a plain model of the hall, by throwing each pixel's lumens
+// at the wall and adding up what arrives.
 import random
 import vectors { Vec2, vec2 }
 import ./hall { Aim, Pillar, Pixels, Position, Projector, Proportions, WallPoint, WallShape }
 import ./mask
+import ./model { Model }
 import ./pattern
 import ./seams
 
@@ -46,40 +47,6 @@ fn crooked_hall(seed: Int) -> Hall {
   }
 }
 
-fn rotated(a: F64, b: F64, degrees: F64) -> (F64, F64) {
-  (cos, sin) = (degrees.to_radians().cos(), degrees.to_radians().sin())
-  (a * cos - b * sin, a * sin + b * cos)
-}
-
-// Where a pixel lands, in meters along the wall and above the floor. It's none if it meets the
-// pillar first, or misses the wall's circle.
-fn landing(hall: Hall, projector: Projector, pixel: Vec2<F64>) -> Vec2<F64>? {
-  (width, height) = (F64(projector.pixels.width), F64(projector.pixels.height))
-  up = height / 2.0 - pixel.y + projector.lens_shift * height
-  (rolled_x, rolled_z) = rotated(pixel.x - width / 2.0, up, -projector.aim.roll)
-  (tilted_y, dz) = rotated(projector.throw_ratio * width, rolled_z, projector.aim.tilt)
-  (dx, dy) = rotated(rolled_x, tilted_y, -projector.aim.turn)
-  run = dx.hypot(dy)
-  from = projector.position
-
-  pillar = hall.pillars[0]
-  if ((pillar.x - from.x) * dy - (pillar.y - from.y) * dx).abs() / run <= pillar.diameter / 2.0 {
-    return none
-  }
-
-  // The radius is negative if the wall bulges toward the audience.
-  bulge = hall.wall.points[1].bulge
-  radius = (25.0 + bulge * bulge) / (2.0 * bulge)
-  center_y = 6.0 + bulge - radius
-  ahead = (-from.x * dx + (center_y - from.y) * dy) / run
-  aside = (-from.x * dy - (center_y - from.y) * dx) / run
-  if aside.abs() > radius.abs() { return none }
-
-  distance = ahead + (radius * radius - aside * aside).sqrt() * radius.sign()
-  x = from.x + dx / run * distance
-  vec2(radius * ((x / radius).asin() + (5.0 / radius).asin()), from.z + dz / run * distance)
-}
-
 fn each_pixel(projector: Projector, visit: fn(Vec2<F64>)) {
   for y in 0..projector.pixels.height {
     for x in 0..projector.pixels.width { visit(vec2(F64(x) + 0.5, F64(y) + 0.5)) }
@@ -89,7 +56,7 @@ fn each_pixel(projector: Projector, visit: fn(Vec2<F64>)) {
 test "the masks make an even picture, and spill nothing on the pillar or around the picture" {
   seed = each(0..9)
   hall = crooked_hall(seed)
-  plan = Plan(hall)
+  (plan, model) = (Plan(hall), Model(hall))
   (corner, size) = (plan.picture.corner(plan.room), plan.picture.size())
 
   // Light meters stand at the corners of 15 by 6 patches. Each pixel's lumens go to the four around
@@ -101,7 +68,7 @@ test "the masks make an even picture, and spill nothing on the pillar or around 
       level = image.color_at(pixel).x
       if level == 0.0 { return }
 
-      landed = landing(hall, projector, pixel) else panic("a pixel that's on hits the pillar")
+      landed = model.landing(projector, pixel) else panic("a pixel that's on hits the pillar")
       patch = (landed - corner) / size * vec2(15.0, 6.0)
       expect 0.0 < patch.x < 15.0 and 0.0 < patch.y < 6.0
       (column, row) = (patch.x.floor().to_int_clamped(), patch.y.floor().to_int_clamped())
@@ -128,7 +95,7 @@ test "the masks make an even picture, and spill nothing on the pillar or around 
 
 test "every projector's grid lines land on the same lines of the wall" {
   hall = crooked_hall(each(0..4))
-  plan = Plan(hall)
+  (plan, model) = (Plan(hall), Model(hall))
   size = plan.picture.size()
   middle = plan.picture.corner(plan.room) + size / 2.0
   var on_lines = 0
@@ -136,7 +103,7 @@ test "every projector's grid lines land on the same lines of the wall" {
     image = pattern.draw(plan, at)
     each_pixel(projector, pixel => {
       // This is in the grid's squares, of which the picture has 15 by 6.
-      place = ((landing(hall, projector, pixel) else return) - middle).abs() / (size.y / 6.0)
+      place = ((model.landing(projector, pixel) else return) - middle).abs() / (size.y / 6.0)
       if place.x > 7.4 or place.y > 2.9 { return }
 
       level = image.color_at(pixel).max_abs_component()
