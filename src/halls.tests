@@ -1,5 +1,6 @@
 // Halls that several modules' tests share.
-import ./hall { Aim, Hall, Pillar, Pixels, Position, Projector, WallPoint, WallShape }
+import random
+import ./hall { Aim, Hall, Pillar, Pixels, Position, Projector, Proportions, WallPoint, WallShape }
 
 pub const example_source: Str = embed "../examples/hall.json"
 
@@ -37,4 +38,82 @@ pub fn small_example() -> Hall {
   }
 
   small
+}
+
+fn between(edit rng: random.Rng, low: F64, high: F64) -> F64 { low + (high - low) * rng.float() }
+
+// Three crooked projectors and a pillar, before a wall that curves from (-5, 6) to (5, 6).
+pub fn crooked(seed: Int) -> Hall {
+  var rng = random.new(u64(seed)), projectors = List<Projector>()
+  for at in 0..3 {
+    side = F64(at - 1)
+    projectors.push(Projector {
+      name: "p{at}",
+      position: Position {
+        x: side * between(edit rng, -1.0, 2.0),
+        y: 0.0,
+        z: between(edit rng, 1.5, 2.5),
+      },
+      aim: Aim {
+        turn: side * between(edit rng, 10.0, 20.0),
+        tilt: between(edit rng, -5.0, 5.0),
+        roll: between(edit rng, -8.0, 8.0),
+      },
+      lumens: between(edit rng, 1500.0, 5000.0),
+      throw_ratio: between(edit rng, 1.1, 1.4),
+      pixels: Pixels { width: 400, height: 250 },
+      lens_shift: between(edit rng, -0.1, 0.1),
+      gamma: between(edit rng, 1.8, 2.4),
+    })
+  }
+
+  bulge = between(edit rng, 0.3, 1.5) * if seed % 3 == 0 { -0.5 } else { 1.0 }
+  points: List<WallPoint> = [WallPoint { x: -5.0, y: 6.0 }, WallPoint { x: 5.0, y: 6.0, bulge }]
+  Hall {
+    wall: WallShape { points, bottom: 0.2, top: 4.0 },
+    pillars: [Pillar { x: between(edit rng, -1.5, 1.5), y: 3.0, diameter: 0.2 }],
+    projectors,
+    picture: Proportions { wide: 5, high: 2 },
+    sample_spacing: 0.04,
+    seat: none,
+  }
+}
+
+// Walls of several pieces. From some projectors, the last four hide a part of themselves.
+pub type Shape = corner | nose | bay | wave | step | chimney | column | horseshoe
+
+// Each point is an x, a y and a bulge.
+fn Shape.points(self) -> List<(F64, F64, F64)> {
+  match self {
+    :corner => [(-4.0, 3.5, 0.0), (0.3, 7.5, 0.0), (4.0, 3.5, 0.0)]
+    :nose => [(-5.0, 7.5, 0.0), (-0.4, 5.0, 0.0), (5.0, 7.5, 0.0)]
+    :bay => [(-5.0, 4.0, 0.0), (-2.0, 6.5, 0.0), (2.0, 6.5, 0.7), (5.0, 4.0, 0.0)]
+    :wave => [(-5.0, 6.0, 0.0), (0.0, 6.0, 0.8), (5.0, 6.0, -0.8)]
+    :step => [(-5.0, 6.5, 0.0), (0.2, 6.5, 0.0), (0.25, 5.9, 0.0), (5.0, 5.9, 0.0)]
+    :chimney => [
+      (-5.0, 6.5, 0.0),
+      (-0.3, 6.5, 0.0),
+      (-0.25, 6.0, 0.0),
+      (0.25, 6.0, 0.0),
+      (0.3, 6.5, 0.0),
+      (5.0, 6.5, 0.0),
+    ]
+    :column => [(-5.0, 6.5, 0.0), (-0.4, 6.5, 0.0), (0.4, 6.5, -0.35), (5.0, 6.5, 0.4)]
+    :horseshoe => [(-5.0, 2.5, 0.0), (-3.0, 2.5, 0.0), (3.0, 2.5, 4.5), (5.0, 2.5, 0.0)]
+  }
+}
+
+// A crooked hall with one of those walls, and a second pillar. Its first projector hangs upside
+// down from the ceiling, and with an odd seed, its second lies on its side.
+pub fn odd(shape: Shape, seed: Int) -> Hall {
+  var described = crooked(seed)
+  described.wall.points = shape.points().map(((x, y, bulge)) => WallPoint { x, y, bulge })
+  described.pillars.push(Pillar { x: 3.5, y: 3.2, diameter: 0.3 })
+
+  edit hung = described.projectors[0]
+  hung.position.z = 3.5
+  hung.aim.roll += 180.0
+  hung.lens_shift = 0.5
+  if seed % 2 == 1 { described.projectors[1].aim.roll += 90.0 }
+  described
 }

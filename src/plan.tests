@@ -1,51 +1,12 @@
 // Checks the finished pictures against a plain model of the hall, by throwing each pixel's lumens
 // at the wall and adding up what arrives.
-import random
 import vectors { Vec2, vec2 }
-import ./hall { Aim, Pillar, Pixels, Position, Projector, Proportions, WallPoint, WallShape }
+import ./hall { Projector }
+import ./halls { Shape }
 import ./mask
 import ./model { Model }
 import ./pattern
 import ./seams
-
-fn between(edit rng: random.Rng, low: F64, high: F64) -> F64 { low + (high - low) * rng.float() }
-
-// Three crooked projectors and a pillar, before a wall that curves from (-5, 6) to (5, 6).
-fn crooked_hall(seed: Int) -> Hall {
-  var rng = random.new(u64(seed)), projectors = List<Projector>()
-  for at in 0..3 {
-    side = F64(at - 1)
-    projectors.push(Projector {
-      name: "p{at}",
-      position: Position {
-        x: side * between(edit rng, -1.0, 2.0),
-        y: 0.0,
-        z: between(edit rng, 1.5, 2.5),
-      },
-      aim: Aim {
-        turn: side * between(edit rng, 10.0, 20.0),
-        tilt: between(edit rng, -5.0, 5.0),
-        roll: between(edit rng, -8.0, 8.0),
-      },
-      lumens: between(edit rng, 1500.0, 5000.0),
-      throw_ratio: between(edit rng, 1.1, 1.4),
-      pixels: Pixels { width: 400, height: 250 },
-      lens_shift: between(edit rng, -0.1, 0.1),
-      gamma: between(edit rng, 1.8, 2.4),
-    })
-  }
-
-  bulge = between(edit rng, 0.3, 1.5) * if seed % 3 == 0 { -0.5 } else { 1.0 }
-  points: List<WallPoint> = [WallPoint { x: -5.0, y: 6.0 }, WallPoint { x: 5.0, y: 6.0, bulge }]
-  Hall {
-    wall: WallShape { points, bottom: 0.2, top: 4.0 },
-    pillars: [Pillar { x: between(edit rng, -1.5, 1.5), y: 3.0, diameter: 0.2 }],
-    projectors,
-    picture: Proportions { wide: 5, high: 2 },
-    sample_spacing: 0.04,
-    seat: none,
-  }
-}
 
 fn each_pixel(projector: Projector, visit: fn(Vec2<F64>)) {
   for y in 0..projector.pixels.height {
@@ -53,9 +14,38 @@ fn each_pixel(projector: Projector, visit: fn(Vec2<F64>)) {
   }
 }
 
+test "the program and the model agree on what light gets to each sample of the whole wall" {
+  set_time_limit(120s)
+  hall = halls.odd(each(Shape.all), each(1, 2))
+  plan = Plan(hall)
+  expect plan.room.wall.length.is_near(Model(hall).length(), 1e-9)
+
+  // The program may also give up a beam that passes within its margin of a pillar.
+  (model, cautious) = (Model(hall), Model(hall, spare: 0.005))
+  var lit = 0
+  for column in 0..plan.picture.grid.columns {
+    for row in 0..plan.picture.grid.rows by 7 {
+      point = plan.picture.grid.sample(plan.room.wall, column, row)
+      place = vec2(F64(40 * column), F64(200 + 16 * row)) / 1000.0
+      for at, projector in plan.room.projectors {
+        if plan.room.pixel_lighting(projector, point) is some(pixel) {
+          expect model.light(hall.projectors[at], place) is some(light)
+            and (light.pixel - pixel).length() < 1e-6
+            and light.lux.is_near(projector.lux_on(point), 1e-6)
+          lit += 1
+        } else {
+          expect cautious.light(hall.projectors[at], place) is none
+        }
+      }
+    }
+  }
+
+  expect lit > 5000
+}
+
 test "the masks make an even picture, and spill nothing on the pillar or around the picture" {
   seed = each(0..9)
-  hall = crooked_hall(seed)
+  hall = halls.crooked(seed)
   (plan, model) = (Plan(hall), Model(hall))
   (corner, size) = (plan.picture.corner(plan.room), plan.picture.size())
 
@@ -94,8 +84,16 @@ test "the masks make an even picture, and spill nothing on the pillar or around 
 }
 
 test "every projector's grid lines land on the same lines of the wall" {
-  hall = crooked_hall(each(0..4))
-  (plan, model) = (Plan(hall), Model(hall))
+  expect_grids_line_up(halls.crooked(each(0..4)))
+}
+
+test "the grids line up across corners and bumps, however a projector hangs" {
+  set_time_limit(120s)
+  expect_grids_line_up(halls.odd(each(Shape.all), each(1, 2)))
+}
+
+fn expect_grids_line_up(hall: Hall) {
+  (plan, model, cautious) = (Plan(hall), Model(hall), Model(hall, spare: 0.005))
   size = plan.picture.size()
   middle = plan.picture.corner(plan.room) + size / 2.0
   var on_lines = 0
@@ -103,16 +101,23 @@ test "every projector's grid lines land on the same lines of the wall" {
     image = pattern.draw(plan, at)
     each_pixel(projector, pixel => {
       // This is in the grid's squares, of which the picture has 15 by 6.
-      place = ((model.landing(projector, pixel) else return) - middle).abs() / (size.y / 6.0)
+      landed = model.landing(projector, pixel) else return
+      place = (landed - middle).abs() / (size.y / 6.0)
       if place.x > 7.4 or place.y > 2.9 { return }
 
       level = image.color_at(pixel).max_abs_component()
       from_line = min((place.x - place.x.round()).abs(), (place.y - place.y.round()).abs())
-      is_near_others = (place.length() - 2.5).abs() < 0.1 or (place.y - 0.4 * place.x).abs() < 0.1
-      if from_line > 0.1 and not is_near_others { expect level < 0.35 }
+      from_others = min((place.length() - 2.5).abs(), (place.y - 0.4 * place.x).abs())
 
-      // A pixel that passes within the pillar's margin is black.
-      if from_line < 0.005 and level > 0.0 {
+      // A line is never thinner than a pixel, and a pixel that only grazes the wall is large.
+      if min(from_line, from_others) > 0.1 and level >= 0.35 {
+        light = model.light(projector, landed) else panic("a pixel lights where it lands")
+        pixel_size = (projector.lumens / (400.0 * 250.0) / light.lux).sqrt()
+        expect min(from_line, from_others) * (size.y / 6.0) < 0.75 * pixel_size
+      }
+
+      // Only a pixel that passes within a pillar's margin may be black.
+      if from_line < 0.005 and (level > 0.0 or cautious.landing(projector, pixel) is not none) {
         expect level > 0.7
         on_lines += 1
       }
