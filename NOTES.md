@@ -29,6 +29,7 @@
 - Projectors are ideal: even across the image, of one color, and with a true black.
 - In an overlap, a projector's share follows its light there, and fades over a third of the picture's
   shorter side toward its edges and shadows.
+- Between samples, what one projector lacks is made up by those that have light to spare there.
 - The printed brightness is rounded down, to a tenth of a lux.
 - A projector that lights none of the picture is named in the report, and still gets its files.
 - The grids are red, green, blue, yellow, magenta and cyan, in the projectors' order, and then repeat.

@@ -22,26 +22,46 @@ fn level(plan: Plan, at: Int, pixel: Vec2<F64>) -> F64 {
   projector = plan.room.projectors[at]
   :wall(point) = plan.room.follow(projector, pixel) else return 0.0
   place = plan.picture.locate(plan.room, point) else return 0.0
-  power = portion(plan, at, point, place) * plan.blend.brightness.lux / projector.lux_on(point)
-
-  // Between samples, the picture may ask for a little more than the projector has.
-  min(power, 1.0).pow(1.0 / projector.gamma)
+  min(power(plan, at, point, place), 1.0).pow(1.0 / projector.gamma)
 }
 
-// The part of the light at a point that one projector gives, given that it reaches the point.
-// Another's light may end between samples, and then those that remain divide its share.
-fn portion(plan: Plan, at: Int, point: WallPoint, place: Vec2<F64>) -> F64 {
-  own = share_between_samples(plan, at, place)
-  if own == 0.0 { return 0.0 }
-
-  var total = own
+// The part of its full light that a projector gives to a point that it reaches. Another's light may
+// end between samples, and then those that remain divide its share.
+fn power(plan: Plan, at: Int, point: WallPoint, place: Vec2<F64>) -> F64 {
+  var total = 0.0, own_load = 0.0, heaviest_load = 0.0
   for other, projector in plan.room.projectors {
-    if other == at { continue }
     share = share_between_samples(plan, other, place)
-    if share > 0.0 and plan.room.pixel_lighting(projector, point) is not none { total += share }
+    if share == 0.0 { continue }
+    if other != at and plan.room.pixel_lighting(projector, point) is none { continue }
+
+    load = share * plan.blend.brightness.lux / projector.lux_on(point)
+    total += share
+    heaviest_load = max(heaviest_load, load)
+    if other == at { own_load = load }
   }
 
-  own / total
+  // The margin keeps a projector that's at just its full power on the quick path.
+  if heaviest_load < total * 1.000_001 { return own_load / total }
+  power_with_help(plan, at, point, place, total)
+}
+
+// Between samples, the picture may ask a projector for more than it has: just around a corner, its
+// light may only graze the wall. Then those that have light to spare each give the same part of it.
+// `total` adds up the shares of the projectors that reach the point.
+fn power_with_help(plan: Plan, at: Int, point: WallPoint, place: Vec2<F64>, total: F64) -> F64 {
+  lux = plan.blend.brightness.lux
+  var missing = lux, spare = 0.0, own = 0.0
+  for other, projector in plan.room.projectors {
+    if other != at and plan.room.pixel_lighting(projector, point) is none { continue }
+
+    (share, most) = (share_between_samples(plan, other, place), projector.lux_on(point))
+    given = if share == 0.0 { 0.0 } else { min(lux * share / total, most) }
+    missing -= given
+    spare += most - given
+    if other == at { own = given / most }
+  }
+
+  if missing >= spare { 1.0 } else { own + (1.0 - own) * max(missing, 0.0) / spare }
 }
 
 // Interpolates a projector's shares at the four samples around a place in the picture.

@@ -1,6 +1,7 @@
 import vectors { vec2 }
 import ./hall { Hall, Pillar, Proportions }
-import ./halls { flat, straight }
+import ./halls { Shape, flat, straight }
+import ./model { Model }
 
 fn wide_plan(hall: Hall) -> Plan {
   Plan(Hall { ..hall, picture: Proportions { wide: 4, high: 1 } })
@@ -32,5 +33,55 @@ test "there's no dark seam where projectors overlap by less than a cell" {
     }
 
     expect power.is_near(1.0, 1e-6)
+  }
+}
+
+// Expects the masks to make the picture's brightness at a place, or to give all the light that gets
+// there if that's less.
+fn expect_even_at(model: Model, plan: Plan, place: Vec2<F64>) {
+  var given = 0.0, most = 0.0
+  for at, projector in model.hall.projectors {
+    light = model.light(projector, place) else continue
+
+    // The model doesn't know of the pillars' margin.
+    if plan.room.follow(plan.room.projectors[at], light.pixel) is :pillar { continue }
+    given += level(plan, at, light.pixel).pow(projector.gamma) * light.lux
+    most += light.lux
+  }
+
+  expect given.is_near(min(most, plan.blend.brightness.lux), 0.001)
+}
+
+test "between samples, the picture is even right up to a corner" {
+  set_time_limit(120s)
+  described = halls.odd(each(Shape.all), each(2, 5))
+  (plan, model) = (Plan(described), Model(described))
+  (corner, size) = (plan.picture.corner(plan.room), plan.picture.size())
+  for x in 0..3000 {
+    for y in 0..7 {
+      expect_even_at(
+        model,
+        plan,
+        corner + size * vec2((F64(x) + 0.5) / 3000.0, (F64(y) + 0.5) / 7.0),
+      )
+    }
+  }
+}
+
+test "a projector that reaches no sample still fills a shadow between them" {
+  // The pole's shadow runs from 5.03 to 5.07 meters along the wall, and the spotlight's image from
+  // 5.01 to 5.09.
+  spotlight = hall.Projector {
+    ..straight("spotlight", 1.05, 1.0),
+    aim: hall.Aim { turn: -9.462 },
+    throw_ratio: 77.0,
+  }
+
+  described = flat([straight("a", 0.05), spotlight], [Pillar { x: 0.05, y: 3.0, diameter: 0.02 }])
+  plan = wide_plan(described)
+  expect plan.blend.shares.all(column => column.all(sample => sample[1] == 0))
+  expect level(plan, 1, vec2(80.0, 60.0)) > 0.0
+  for millimeters in 5001..5100 by 2 {
+    expect_even_at(Model(described), plan, vec2(F64(millimeters) / 1000.0, 2.0))
   }
 }
