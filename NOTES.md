@@ -30,6 +30,7 @@
 - In an overlap, a projector's share follows its light there, and fades over a third of the picture's
   shorter side toward its edges and shadows.
 - Between samples, what one projector lacks is made up by those that have light to spare there.
+- The masks are dithered: neighboring pixels mix the two nearest of the 256 levels.
 - The printed brightness is rounded down, to a tenth of a lux.
 - A projector that lights none of the picture is named in the report, and still gets its files.
 - The grids are red, green, blue, yellow, magenta and cyan, in the projectors' order, and then repeat.

@@ -5,29 +5,46 @@ import ./image { Image, gray }
 import ./plan { Plan }
 import ./room { WallPoint }
 
-pub fn draw(plan: Plan, projector: Int) -> Image {
-  Image.painted(
-    plan.room.projectors[projector].lens.pixels,
-    pixel => gray(level(plan, projector, pixel)),
-  )
+const white = 255
+
+pub fn draw(plan: Plan, at: Int) -> Image {
+  projector = plan.room.projectors[at]
+  steps = List.filled_by(white + 1, signal => (F64(signal) / F64(white)).pow(projector.gamma))
+  Image.painted(projector.lens.pixels, pixel => {
+    gray(F64(dithered(power(plan, at, pixel), steps, pixel)) / F64(white))
+  })
 }
 
-// The mask's value for one pixel, where 0 is black and 1 is white.
-fn level(plan: Plan, at: Int, pixel: Vec2<F64>) -> F64 {
+// The signal for a pixel, given the power of each signal in `steps`. In a dim picture, one step can
+// be a tenth of the light, so taking the nearest would leave bands. Instead, neighboring pixels mix
+// the step below and the step above, so that together they have the power that's wanted.
+fn dithered(wanted: F64, steps: [F64], pixel: Vec2<F64>) -> Int {
+  claim if wanted == 0.0 { result == 0 }
+
+  if wanted == 0.0 { return 0 }
+  below = steps[1..white].partition_point(step => step <= wanted)
+  part = (wanted - steps[below]) / (steps[below + 1] - steps[below])
+
+  // These are Roberts's R2 numbers, which spread evenly from 0 to 1 over any patch of pixels.
+  turns = 0.754_877_666_2 * pixel.x + 0.569_840_291 * pixel.y
+  if part > turns - turns.floor() { below + 1 } else { below }
+}
+
+// The part of its full light that one pixel should give.
+fn power(plan: Plan, at: Int, pixel: Vec2<F64>) -> F64 {
   // A pixel is black unless its light lands in the picture.
   claim result == 0.0
     or (plan.room.follow(plan.room.projectors[at], pixel) is :wall(landing)
       and plan.picture.locate(plan.room, landing) is not none)
 
-  projector = plan.room.projectors[at]
-  :wall(point) = plan.room.follow(projector, pixel) else return 0.0
+  :wall(point) = plan.room.follow(plan.room.projectors[at], pixel) else return 0.0
   place = plan.picture.locate(plan.room, point) else return 0.0
-  min(power(plan, at, point, place), 1.0).pow(1.0 / projector.gamma)
+  min(power_on(plan, at, point, place), 1.0)
 }
 
-// The part of its full light that a projector gives to a point that it reaches. Another's light may
-// end between samples, and then those that remain divide its share.
-fn power(plan: Plan, at: Int, point: WallPoint, place: Vec2<F64>) -> F64 {
+// The same, for a point that the projector reaches. Another's light may end between samples, and
+// then those that remain divide its share.
+fn power_on(plan: Plan, at: Int, point: WallPoint, place: Vec2<F64>) -> F64 {
   var total = 0.0, own_load = 0.0, heaviest_load = 0.0
   for other, projector in plan.room.projectors {
     share = share_between_samples(plan, other, place)

@@ -1,12 +1,16 @@
 // Checks the finished pictures against a plain model of the hall, by throwing each pixel's lumens
 // at the wall and adding up what arrives.
 import vectors { Vec2, vec2 }
-import ./hall { Projector }
+import ./hall { Pixels, Projector }
 import ./halls { Shape }
 import ./mask
 import ./model { Model }
 import ./pattern
 import ./seams
+
+fn lumens_per_pixel(projector: Projector) -> F64 {
+  projector.lumens / F64(projector.pixels.width * projector.pixels.height)
+}
 
 fn each_pixel(projector: Projector, visit: fn(Vec2<F64>)) {
   for y in 0..projector.pixels.height {
@@ -43,14 +47,14 @@ test "the program and the model agree on what light gets to each sample of the w
   expect lit > 5000
 }
 
-test "the masks make an even picture, and spill nothing on the pillar or around the picture" {
-  seed = each(0..9)
-  hall = halls.crooked(seed)
-  (plan, model) = (Plan(hall), Model(hall))
+// Light meters stand at the corners of 15 by 6 patches of the picture. Returns their readings, as
+// parts of the picture's brightness, and expects no light to fall anywhere else.
+fn meter_readings(hall: Hall, plan: Plan) -> List<List<F64>> {
+  model = Model(hall)
   (corner, size) = (plan.picture.corner(plan.room), plan.picture.size())
 
-  // Light meters stand at the corners of 15 by 6 patches. Each pixel's lumens go to the four around
-  // it, the nearest getting the most, so that no meter's reading depends on how pixels line up.
+  // Each pixel's lumens go to the four meters around it, the nearest getting the most, so that no
+  // reading depends on how pixels line up.
   var lumens = [[0.0; 7]; 16]
   for at, projector in hall.projectors {
     image = mask.draw(plan, at)
@@ -58,16 +62,27 @@ test "the masks make an even picture, and spill nothing on the pillar or around 
       level = image.color_at(pixel).x
       if level == 0.0 { return }
 
-      landed = model.landing(projector, pixel) else panic("a pixel that's on hits the pillar")
+      landed = model.landing(projector, pixel) else panic("a pixel that's on hits a pillar")
       patch = (landed - corner) / size * vec2(15.0, 6.0)
       expect 0.0 < patch.x < 15.0 and 0.0 < patch.y < 6.0
       (column, row) = (patch.x.floor().to_int_clamped(), patch.y.floor().to_int_clamped())
       for (x, y) in [(column, row), (column + 1, row), (column, row + 1), (column + 1, row + 1)] {
         nearness = (1.0 - (patch.x - F64(x)).abs()) * (1.0 - (patch.y - F64(y)).abs())
-        lumens[x][y] += nearness * level.pow(projector.gamma) * projector.lumens / (400.0 * 250.0)
+        lumens[x][y] += nearness * level.pow(projector.gamma) * lumens_per_pixel(projector)
       }
     })
   }
+
+  due = size.x / 15.0 * size.y / 6.0 * plan.blend.brightness.lux
+  lumens.map(column => column.map(arrived => arrived / due))
+}
+
+test "the masks make an even picture, and spill nothing on the pillar or around the picture" {
+  seed = each(0..9)
+  hall = halls.crooked(seed)
+  plan = Plan(hall)
+  (corner, size) = (plan.picture.corner(plan.room), plan.picture.size())
+  readings = meter_readings(hall, plan)
 
   // Only the samples are sure to be lit. The first hall has a real gap between two of them, so its
   // meters may read low there, but only where the user is warned of it.
@@ -76,11 +91,40 @@ test "the masks make an even picture, and spill nothing on the pillar or around 
     (from, to) = (corner.x + size.x * F64(x - 1) / 15.0, corner.x + size.x * F64(x + 1) / 15.0)
     is_at_gap = seed == 0 and warned.any(seam => seam.from < to and from < seam.to)
     least = if is_at_gap { 0.9 } else { 0.99 }
-    for y in 1..6 {
-      lux = lumens[x][y] / (size.x / 15.0 * size.y / 6.0)
-      expect least < lux / plan.blend.brightness.lux < 1.01
+    for y in 1..6 { expect least < readings[x][y] < 1.01 }
+  }
+}
+
+fn expect_even(hall: Hall, tolerance: F64 = 0.01) {
+  for column in meter_readings(hall, Plan(hall))[1..15] {
+    for reading in column[1..6] { expect (reading - 1.0).abs() < tolerance }
+  }
+}
+
+test "the masks are even across corners and bumps, however a projector hangs" {
+  set_time_limit(120s)
+  (shape, seed) = (each(Shape.all), each(2, 5))
+  var hall = halls.odd(shape, seed)
+
+  // A pixel has just one level. These projectors have so few that only three or four columns of
+  // them graze a side of the chimney, so there it takes a real projector's pixels to be even within
+  // 1%.
+  if shape is :chimney {
+    expect_even(hall, tolerance: 0.02)
+    for at in 0..3 {
+      hall.projectors[at].pixels = Pixels { width: 1280, height: 800 }
     }
   }
+
+  expect_even(hall)
+}
+
+test "the masks are even when the picture is so dim that they have only a few levels" {
+  set_time_limit(120s)
+  var hall = halls.odd(each(Shape.bay, Shape.chimney), 2)
+  hall.projectors[2].lumens = each(100.0, 10.0, 1.0)
+  expect Plan(hall).blend.brightness.lux < 7.0
+  expect_even(hall)
 }
 
 test "every projector's grid lines land on the same lines of the wall" {
@@ -112,7 +156,7 @@ fn expect_grids_line_up(hall: Hall) {
       // A line is never thinner than a pixel, and a pixel that only grazes the wall is large.
       if min(from_line, from_others) > 0.1 and level >= 0.35 {
         light = model.light(projector, landed) else panic("a pixel lights where it lands")
-        pixel_size = (projector.lumens / (400.0 * 250.0) / light.lux).sqrt()
+        pixel_size = (lumens_per_pixel(projector) / light.lux).sqrt()
         expect min(from_line, from_others) * (size.y / 6.0) < 0.75 * pixel_size
       }
 
