@@ -9,16 +9,52 @@ pub type Image { pub readonly pixels: Pixels, bytes: List<u8> }
 
 pub fn gray(level: F64) -> Color { vec3(level, level, level) }
 
+// One of the three bytes of the pixel in column x and row y.
+pub spec fn Image.byte_at(self, x: Int, y: Int, channel: Int) -> u8? {
+  @bytes.get(y * (3 * @pixels.width) + 3 * x + channel)
+}
+
+pub fn middle(x: Int, y: Int) -> Vec2<F64> { vec2(F64(x) + 0.5, F64(y) + 0.5) }
+
+fn to_byte(level: F64) -> u8 {
+  claim if level == 0.0 { result == 0 }
+
+  u8((level * 255.0).round().to_int_clamped(0, 255))
+}
+
 // Calls `paint` with the middle of each pixel.
 pub fn Image.painted(pixels: Pixels, paint: fn(Vec2<F64>) -> Color) -> Image {
+  claim result.pixels == pixels
+  claim every y in 0..pixels.height {
+    every x in 0..pixels.width {
+      every channel in 0..3 {
+        result.byte_at(x, y, channel) == to_byte(paint(middle(x, y)).component(channel))
+      }
+    }
+  }
+
   row_size = 3 * pixels.width
   var bytes = List.filled(row_size * pixels.height, u8(0))
   bytes.parallel_chunks(row_size, (start, edit row) => {
-    for x in 0..pixels.width {
-      color = paint(vec2(F64(x) + 0.5, F64(start / row_size) + 0.5))
-      for channel in 0..3 {
-        row[3 * x + channel] = u8((color.component(channel) * 255.0).round().to_int_clamped(0, 255))
+    invariant every y in 0..start / row_size {
+      every x in 0..pixels.width {
+        every channel in 0..3 {
+          bytes.get(y * row_size + 3 * x + channel)
+            == to_byte(paint(middle(x, y)).component(channel))
+        }
       }
+    }
+
+    for x in 0..pixels.width {
+      invariant every left in 0..x {
+        every channel in 0..3 {
+          row.get(3 * left + channel)
+            == to_byte(paint(middle(left, start / row_size)).component(channel))
+        }
+      }
+
+      color = paint(middle(x, start / row_size))
+      for channel in 0..3 { row[3 * x + channel] = to_byte(color.component(channel)) }
     }
   })
 

@@ -7,12 +7,34 @@ import ./room { WallPoint }
 
 const white = 255
 
+// Whether the ray through a place in the projector's image gets past the pillars, to the picture.
+pub spec fn lands_in_picture(plan: Plan, at: Int, pixel: Vec2<F64>) -> Bool {
+  plan.room.follow(plan.room.projectors[at], pixel) is :wall(landing)
+    and plan.picture.locate(plan.room, landing) is not none
+}
+
 pub fn draw(plan: Plan, at: Int) -> Image {
+  claim result.pixels == plan.room.projectors[at].lens.pixels
+
+  // A pixel is black unless its light lands in the picture.
+  claim every y in 0..result.pixels.height {
+    every x in 0..result.pixels.width {
+      every channel in 0..3 {
+        result.byte_at(x, y, channel) == 0 or lands_in_picture(plan, at, image.middle(x, y))
+      }
+    }
+  }
+
   projector = plan.room.projectors[at]
   steps = List.filled_by(white + 1, signal => (F64(signal) / F64(white)).pow(projector.gamma))
-  Image.painted(projector.lens.pixels, pixel => {
-    gray(F64(dithered(power(plan, at, pixel), steps, pixel)) / F64(white))
-  })
+  Image.painted(projector.lens.pixels, pixel => gray(level(plan, at, steps, pixel)))
+}
+
+// The mask's value for one pixel, where 0 is black and 1 is white.
+fn level(plan: Plan, at: Int, steps: [F64], pixel: Vec2<F64>) -> F64 {
+  claim result == 0.0 or lands_in_picture(plan, at, pixel)
+
+  F64(dithered(power(plan, at, pixel), steps, pixel)) / F64(white)
 }
 
 // The signal for a pixel, given the power of each signal in `steps`. In a dim picture, one step can
@@ -32,10 +54,7 @@ fn dithered(wanted: F64, steps: [F64], pixel: Vec2<F64>) -> Int {
 
 // The part of its full light that one pixel should give.
 fn power(plan: Plan, at: Int, pixel: Vec2<F64>) -> F64 {
-  // A pixel is black unless its light lands in the picture.
-  claim result == 0.0
-    or (plan.room.follow(plan.room.projectors[at], pixel) is :wall(landing)
-      and plan.picture.locate(plan.room, landing) is not none)
+  claim result == 0.0 or lands_in_picture(plan, at, pixel)
 
   :wall(point) = plan.room.follow(plan.room.projectors[at], pixel) else return 0.0
   place = plan.picture.locate(plan.room, point) else return 0.0
