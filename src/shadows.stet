@@ -13,16 +13,30 @@ pub type Millimeters = Int where -10_000_000 <= it <= 10_000_000
 pub data Point { x: Millimeters, y: Millimeters }
 pub data Disc { center: Point, radius: Millimeters }
 
+// Whether a number of millimeters is the nearest to a length in meters.
+spec fn is_nearest(rounded: Millimeters, meters: F64) -> Bool {
+  if meters.abs() <= 10_000.0 { (F64(rounded) - meters * 1000.0).abs() <= 0.500_001 }
+}
+
 pub fn Point.near(place: Vec2<F64>) -> Point {
+  claim is_nearest(result.x, place.x) and is_nearest(result.y, place.y)
+
   Point { x: millimeters(place.x), y: millimeters(place.y) }
 }
 
 pub fn Disc.around(pillar: hall.Pillar) -> Disc {
+  claim is_nearest(result.center.x, pillar.x) and is_nearest(result.center.y, pillar.y)
+
+  // It's 2 mm thicker all around than the pillar, rounded up to a whole one.
+  claim 1.999_999 <= F64(result.radius) - pillar.diameter * 500.0 <= 3.000_001
+
   radius = (pillar.diameter * 500.0).ceil().to_int() else panic("a diameter is in range")
   Disc { center: Point.near(pillar.center()), radius: radius + margin }
 }
 
 fn millimeters(meters: F64) -> Millimeters {
+  claim is_nearest(result, meters)
+
   (meters * 1000.0).round().to_int() else panic("a place in the hall is finite")
 }
 

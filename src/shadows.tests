@@ -34,3 +34,15 @@ test "rounding to millimeters never frees a beam" (x: i16, y: i16, turn: u16, si
   clear = edge + outward * 0.005
   expect not Disc.around(pillar).blocks(Point.near(clear - run), Point.near(clear + run))
 }
+
+test "a beam stays blocked when it and the pillar are both rounded the worst way" {
+  // The beam runs diagonally, just inside the pillar. Rounding takes each 0.69 mm from the other.
+  pillar = hall.Pillar { x: 0.000_49, y: 0.000_49, diameter: 0.2 }
+  (from, to) = (vec2(-0.999_49, 1.141_51), vec2(1.141_51, -0.999_49))
+  expect (from.mix(to, 0.5) - pillar.center()).length() < 0.1
+  expect not Disc { center: Point { x: 0, y: 0 }, radius: 101 }.blocks(
+    Point.near(from),
+    Point.near(to),
+  )
+  expect Disc.around(pillar).blocks(Point.near(from), Point.near(to))
+}
