@@ -17,6 +17,21 @@ test "one projector hands over to the next across their overlap" {
   expect blend.shares[35][10] == [500_000, 500_000]
 }
 
+// The strength this many meters inside an image, in a picture that's 1.75 meters high.
+fn faded(inside: F64) -> F64 {
+  part = min(inside / (1.75 / 3.0), 1.0)
+  part * part * (3.0 - 2.0 * part)
+}
+
+test "each fades over a third of the picture's height, from the true edge of its image" {
+  // The overlap runs from 3.05 to 3.95 meters across the picture.
+  blend = blend_in(flat([straight("a", -1.55), straight("b", 1.55)]))
+  for x in 31..40 {
+    (first, second) = (faded(3.95 - F64(x) / 10.0), faded(F64(x) / 10.0 - 3.05))
+    expect (F64(blend.shares[x][35][0]) / 1e6).is_near(first / (first + second), 0.001)
+  }
+}
+
 test "the dimmest projector sets the brightness" {
   blend = blend_in(flat([straight("a", -1.55), straight("b", 1.55, 600.0)]))
   expect blend.brightness.lux.is_near(50.0, 1e-6) and blend.brightness.limited_by == 1

@@ -14,6 +14,11 @@ test "the example is read, and what it leaves out gets a default" {
   expect hall.projectors[1].lens_shift == 0.0 and hall.projectors[1].gamma == 2.2
 }
 
+test "the picture is 16:9 unless the file says otherwise" {
+  hall = parse(example.replace(`"picture": {"wide": 3, "high": 1},`, ""))
+  expect hall.picture == Proportions { wide: 16, high: 9 }
+}
+
 test "a misspelled field is refused" {
   expect complaint("pillars", "pilars")
     == "line 7: pilars isn't allowed here. Did you mean pillars?"

@@ -40,7 +40,7 @@ test "it says where the picture goes" with scenarios {
 
 test "the brightness that it prints is never more than the projectors have" with scenarios {
   // 1,199.6 lumens on 12 square meters are 99.97 lux.
-  with_hall(flat([straight("a", 0.05, 1199.6)]), () => {
+  with_hall(flat([straight("stray", 20.0), straight("a", 0.05, 1199.6)]), () => {
     expect run_command("hall.json out").stdout.contains("Brightness: 99.9 lux, limited by a\n")
   })
 }
@@ -140,5 +140,25 @@ test "it exits with 3 if it can't save, and never saves over the hall" with scen
     write_file("out/a-mask.ppm", source)
     expect run_command("out/a-mask.ppm out").exit_code == 3
     expect read_file("out/a-mask.ppm") == source
+  })
+}
+
+test "it replaces its own files, and leaves others alone" with scenarios {
+  with_hall(two_projectors(), () => {
+    write_file("out/a-mask.ppm", "old")
+    write_file("out/c-mask.ppm", "another projector's")
+    expect run_command("hall.json out").exit_code == 0
+    expect saved("a-mask").starts_with("P6\n")
+    expect read_file("out/c-mask.ppm") == "another projector's"
+  })
+}
+
+test "it exits with 3 if any one file can't be written" with scenarios {
+  with_hall(two_projectors(), () => {
+    for name in ["a-grid", "b-mask", "preview"] {
+      write_file("{name}/{name}.ppm/in-the-way", "")
+      result = run_command("hall.json {name}")
+      expect result.exit_code == 3 and result.stdout == "" and result.stderr.contains("{name}.ppm")
+    }
   })
 }

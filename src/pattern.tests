@@ -28,3 +28,18 @@ test "each projector has its own color, and leaves pillars dark" {
   expect first.color_at(vec2(120.0, 5.0)).dominant_axis() == 0
   expect second.color_at(vec2(120.0, 5.0)).dominant_axis() == 1
 }
+
+test "the colors are red, green, blue, yellow, magenta and cyan, and then repeat" {
+  plan = Plan(flat(List.filled_by(7, at => straight("p{at}", 0.05))))
+  channels = List.filled_by(7, at => {
+    color = draw(plan, at).color_at(vec2(80.0, 5.0))
+    [color.x, color.y, color.z].map(level => if level > 0.1 { "1" } else { "0" }).join("")
+  })
+
+  expect channels == ["100", "010", "001", "110", "101", "011", "100"]
+}
+
+test "a projector that misses the wall still glows, so that it can be aimed" {
+  plan = Plan(flat([straight("a", 0.05), straight("stray", 20.0)]))
+  expect draw(plan, 1).color_at(vec2(80.0, 60.0)).y.is_near(outside_glow, 0.01)
+}

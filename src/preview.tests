@@ -17,3 +17,13 @@ test "the preview shows what the given images throw on the wall" {
   // Beside the picture, the wall stays dark.
   expect show_only.color_at(vec2(100.0, 666.0)).x < 0.2
 }
+
+test "the preview's picture is even, whatever each projector's lumens and gamma" {
+  bright = hall.Projector { ..straight("b", 1.55, 4800.0), gamma: 1.5 }
+  wide = hall.Proportions { wide: 5, high: 2 }
+  plan = Plan(Hall { ..flat([straight("a", -1.55), bright]), picture: wide })
+  masks = [mask.draw(plan, 0), mask.draw(plan, 1)]
+  for x in [10, 20, 50, 60] {
+    expect masked_lux(plan, masks, plan.picture.sample(plan.room, x, 30)).is_near(100.0, 1.5)
+  }
+}

@@ -15,6 +15,15 @@ test "an overlap of one sample is enough" {
   expect seams_between(straight("a", -1.97), straight("b", 1.97)).is_empty()
 }
 
+test "a gap between two rows of samples is found" {
+  // One image ends 2.01 meters above the floor, and the other begins at 2.05.
+  var lower = Projector { ..straight("a", 0.02), throw_ratio: 3.0 }
+  var upper = Projector { ..lower, name: "b" }
+  (lower.position.z, upper.position.z) = (1.26, 2.8)
+  plan = Plan(Hall { ..flat([lower, upper]), picture: Proportions { wide: 1, high: 2 } })
+  expect find(plan.room, plan.picture).map(seam => (seam.to - seam.from).round_to(6)) == [1.45]
+}
+
 test "a slanting seam is one stretch" {
   roll = Aim { roll: 6.0 }
   left = Projector { ..straight("a", -1.96), aim: roll }

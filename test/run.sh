@@ -30,5 +30,10 @@ diff -r pictures again
 expect_exit 2 "$PROGRAM" missing pictures
 expect_text err 'no such file or folder'
 
+# A report that can't be printed is a failure too.
+if [ -w /dev/full ]; then
+  expect_exit 3 sh -c '"$0" "$1" pictures > /dev/full' "$PROGRAM" "$example"
+fi
+
 expect_exit 0 "$PROGRAM" --help
 expect_text out usage
