@@ -8,6 +8,10 @@
 - **Is a picture "fully lit" if a gap runs between its samples?** Taken as yes, since the spec goes by
   samples. The report warns wherever no one projector lights all four corners of a cell. It doesn't
   notice a shadow that's thinner than a cell, such as a pole's.
+- **Must the picture be even between samples, and at each pixel?** Taken as: wherever the projectors
+  have the light for it, and averaged over neighboring pixels. The brightness is set at the samples,
+  so a dimly lit groove that's thinner than a cell stays dim. The masks have 8 bits, as projectors
+  do, and are dithered. 16 bits would make each pixel right, but leave the dithering to the player.
 - **Should it warp the travel pictures too?** The spec only lists grids, masks and a preview, so it
   doesn't. A show needs a player that warps each picture to match the grid.
 
@@ -20,6 +24,7 @@
 5. With the masks on, a white picture is equally bright wherever it's lit, and nothing spills
    outside it.
 6. Where projectors overlap, their alignment grids land on top of each other.
+7. The printed brightness asks no projector for more light than it has at a sample.
 
 ## Other rules
 - The sampling grid's cells have the picture's proportions, and start at the wall's lower left.
