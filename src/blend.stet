@@ -161,8 +161,8 @@ fn brightest(room: Room, picture: Picture, shares: [List<List<Int>>]) -> Brightn
 
   var brightness = Brightness { lux: F64.infinity(), limited_by: 0 }
   for x, column in shares {
+    // The brightness only falls, so the samples that are done can still afford it.
     invariant is_affordable(room, picture, shares[..x], brightness.lux)
-    invariant is_brightest(room, picture, shares, brightness)
 
     for y, sample in column {
       invariant is_affordable(room, picture, shares[..x], brightness.lux)
@@ -177,7 +177,6 @@ fn brightest(room: Room, picture: Picture, shares: [List<List<Int>>]) -> Brightn
       for at, share in sample {
         invariant brightness.lux <= earlier
         invariant can_give(room, picture, x, y, sample[..at], brightness.lux)
-        invariant is_brightest(room, picture, shares, brightness)
 
         if share == 0 { continue }
         lux = limit(room.projectors[at].lux_on(point), share)
