@@ -1,7 +1,7 @@
 // Checks the finished pictures against a plain model of the hall, by throwing each pixel's lumens
 // at the wall and adding up what arrives.
 import vectors { Vec2, vec2 }
-import ./hall { Pixels, Projector }
+import ./hall { Pixels, Projector, WallPoint }
 import ./halls { Shape }
 import ./mask
 import ./model { Model }
@@ -169,4 +169,14 @@ fn expect_grids_line_up(hall: Hall) {
   }
 
   expect on_lines > 500
+}
+
+test "a wing of the wall that points straight at the projector isn't part of the picture" {
+  var winged = halls.flat([Projector { ..halls.straight("a", -3.0), throw_ratio: 0.5 }])
+  winged.wall.points = [(-2.0, 3.0), (-1.0, 6.0), (5.0, 6.0)].map(((x, y)) => WallPoint { x, y })
+  plan = Plan(winged)
+
+  // The wing is 3.16 meters long. Beyond it, 1,200 lumens are spread over 12 by 9 meters.
+  expect plan.picture.corner(plan.room).x.is_near(3.2, 1e-9)
+  expect plan.blend.brightness.lux.is_near(1200.0 / 108.0, 1e-9)
 }
