@@ -53,3 +53,24 @@ test "a ray from just in front of a spot finds that spot" (
   expect is_at(hit.spot.place, spot.place.x, spot.place.y)
   expect hit.spot.along.is_near(spot.along, 1e-6)
 }
+
+type Decimeters = Int where -60 <= it <= 60
+type Stride = Int where 1 <= it <= 20
+
+test "light that runs along the wall doesn't light it, and from a millimeter in front it does" (
+  x: Decimeters,
+  y: Decimeters,
+  across: Stride,
+  ahead: Stride,
+  is_curved: Bool,
+) {
+  (start, run) = (vec2(F64(x), F64(y)) / 10.0, vec2(F64(across), F64(ahead)) / 10.0)
+  (end, bulge) = (start + run, if is_curved { run.length() / 2.0 } else { 0.0 })
+  wall = wall_through([(start.x, start.y, 0.0), (end.x, end.y, bulge)])
+
+  // A half circle sets out at a right angle to the string between its ends.
+  heading = if is_curved { run.perpendicular() } else { run }
+  (in_line, forward) = (start - heading * 3.0, -heading.perpendicular() / heading.length())
+  expect not wall.is_in_sight(wall.spot_at(0.0), in_line)
+  expect wall.is_in_sight(wall.spot_at(0.0), in_line + forward * 0.001)
+}
