@@ -29,7 +29,8 @@
 ## Other rules
 - The sampling grid's cells have the picture's proportions, and start at the wall's lower left.
 - Of equally large pictures, the one nearest the wall's middle wins, then the leftmost and lowest.
-- Any light counts as lit, however slanting, so the largest picture may be a dim one.
+- Any light counts as lit, however slanting, so the largest picture may be a dim one. Light that runs
+  along the wall, from a lens that's within a micrometer of being in line with it, doesn't.
 - Pillars are 2 mm thicker all around than entered. They and the wall block light at every height.
 - Projectors are ideal: even across the image, of one color, and with a true black.
 - In an overlap, a projector's share follows its light there, and fades over a third of the picture's

@@ -6,6 +6,9 @@ import ./hall { WallPoint, WallShape }
 // Rounding mustn't let a ray slip through the joint between two pieces, so they overlap this much.
 const joint_overlap = 1e-7
 
+// Nor must it put a place that's in line with the wall in front of it, so "in front" starts here.
+const least_clearance = 1e-6
+
 pub type Wall {
   pieces: List<Piece>,
   pub readonly length: F64,
@@ -63,7 +66,9 @@ pub fn Wall.is_in_sight(self, spot: Spot, from: Vec2<F64>) -> Bool {
   not (@first_hit(from, spot.place - from) is some(hit) and hit.reach < 1.0 - 1e-6)
 }
 
-pub fn Spot.faces(self, place: Vec2<F64>) -> Bool { (place - @place).dot(@normal) > 0.0 }
+pub fn Spot.faces(self, place: Vec2<F64>) -> Bool {
+  (place - @place).dot(@normal) > least_clearance
+}
 
 fn Piece.between(start: WallPoint, end: WallPoint, length_before: F64) -> Piece {
   chord = end.place() - start.place()
