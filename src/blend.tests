@@ -51,3 +51,10 @@ test "the other projector takes all of a shadow" {
   expect blend.shares[10..14].all(column => column.all(sample => sample == [0, full]))
   expect blend.shares[14][0][0] > 0
 }
+
+test "a pocket projector that's aimed at an overlap doesn't dim the picture" {
+  pair = [straight("a", -1.85), straight("b", 1.85)]
+  expect blend_in(flat(pair)).brightness.lux.is_near(100.0, 1e-6)
+  expect blend_in(flat([pair[0], pair[1], straight("pocket", 0.05, 40.0)])).brightness.lux
+    .is_near(100.0, 1e-6)
+}
