@@ -28,6 +28,26 @@ pub spec fn is_fair_everywhere(room: Room, picture: Picture, shares: [List<List<
   }
 }
 
+// The lux that each projector's full white puts on the sample at x and y.
+fn lights_at(room: Room, picture: Picture, x: Int, y: Int) -> List<F64> {
+  point = picture.sample(room, x, y)
+  room.projectors.map(projector => {
+    if picture.is_reached(room, projector, x, y) { projector.lux_on(point) } else { 0.0 }
+  })
+}
+
+// Whether this is all the light that gets to the picture's dimmest sample. However the light is
+// shared out, no even picture can have more.
+pub spec fn is_dimmest_light(room: Room, picture: Picture, lux: F64) -> Bool {
+  side = picture.samples.side
+  (any x in 0..side {
+    any y in 0..side { identical(lux, lights_at(room, picture, x, y).sum()) }
+  })
+    and every x in 0..side {
+      every y in 0..side { not (lux > lights_at(room, picture, x, y).sum()) }
+    }
+}
+
 // The brightest picture in which a projector that has `most` lux for a point can give its share.
 fn limit(most: F64, share: Int) -> F64 {
   // Its share of that is all that it has, to within rounding. The range runs from far below
@@ -80,10 +100,11 @@ pub spec fn is_brightest(
 }
 
 pub fn Blend.new(room: Room, picture: Picture) -> Blend {
-  proved require is_fully_lit(room, picture.grid, picture.samples)
+  proved require is_fully_lit(room, picture.grid, picture.samples), picture.samples.side >= 1
   claim is_fair_everywhere(room, picture, result.shares)
   claim is_affordable(room, picture, result.shares, result.brightness.lux)
   claim is_brightest(room, picture, result.shares, result.brightness)
+  claim is_dimmest_light(room, picture, result.brightness.lux)
 
   fades = parallel.map(room.projectors, projector => fade_of(room, picture, projector))
   shares = parallel.filled_by(picture.samples.side, x => column_shares(room, picture, x, fades))

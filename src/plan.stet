@@ -83,6 +83,11 @@ pub fn Plan.new(hall: Hall) -> Plan {
       and blend.is_brightest(result.room, result.picture, shares, brightness)
   }
 
+  // It's as bright as all the projectors together can make its dimmest sample.
+  claim if succeeds {
+    blend.is_dimmest_light(result.room, result.picture, result.blend.brightness.lux)
+  }
+
   room = Room(hall)
   grid = Grid(room.wall, hall.picture, hall.sample_spacing)
   chosen = picture.choose(room, grid)

@@ -47,6 +47,30 @@ test "the program and the model agree on what light gets to each sample of the w
   expect lit > 5000
 }
 
+test "the picture is as bright as the light allows, however unequal the projectors" {
+  set_time_limit(120s)
+  var hall = halls.odd(each(Shape.all), each(2, 8))
+  hall.projectors.push(Projector {
+    ..halls.straight("extra", 0.3, each(20.0, 900.0)),
+    throw_ratio: 1.0,
+  })
+
+  (plan, model, cautious) = (Plan(hall), Model(hall), Model(hall, spare: 0.005))
+  (corner, side) = (plan.picture.corner(plan.room), plan.picture.samples.side)
+
+  // The truth is between these, since the program keeps a margin around the pillars.
+  var most = F64.infinity(), least = F64.infinity()
+  for x in 0..side {
+    for y in 0..side {
+      place = corner + vec2(F64(40 * x), F64(16 * y)) / 1000.0
+      most = min(most, hall.projectors.sum(entry => model.light(entry, place)?.lux else 0.0))
+      least = min(least, hall.projectors.sum(entry => cautious.light(entry, place)?.lux else 0.0))
+    }
+  }
+
+  expect least - 1e-6 < plan.blend.brightness.lux < most + 1e-6
+}
+
 // Light meters stand at the corners of 15 by 6 patches of the picture. Returns their readings, as
 // parts of the picture's brightness, and expects no light to fall anywhere else.
 fn meter_readings(hall: Hall, plan: Plan) -> List<List<F64>> {
