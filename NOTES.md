@@ -24,7 +24,8 @@
 5. With the masks on, a white picture is equally bright wherever it's lit, and nothing spills
    outside it.
 6. Where projectors overlap, their alignment grids land on top of each other.
-7. The printed brightness asks no projector for more light than it has at a sample.
+7. The printed brightness asks no projector for more light than it has at a sample, to within one
+   of the million shares, and is all the light that the dimmest sample can get.
 
 ## Other rules
 - The sampling grid's cells have the picture's proportions, and start at the wall's lower left.
@@ -34,7 +35,9 @@
 - Pillars are 2 mm thicker all around than entered. They and the wall block light at every height.
 - Projectors are ideal: even across the image, of one color, and with a true black.
 - In an overlap, a projector's share follows its light there, and fades over a third of the picture's
-  shorter side toward its edges and shadows.
+  shorter side toward its edges and shadows. Where the others lack the light to take over, its fade
+  is shorter, and the picture no dimmer.
+- The brightness is "limited by" the projector that puts the most light on the dimmest sample.
 - Between samples, what one projector lacks is made up by those that have light to spare there.
 - The masks are dithered: neighboring pixels mix the two nearest of the 256 levels.
 - The printed brightness is rounded down, to a tenth of a lux.

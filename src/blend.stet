@@ -1,17 +1,18 @@
-// Shares out every sample of the picture among the projectors, and sets the picture's brightness.
+// Sets the picture's brightness, and shares out every sample of it among the projectors.
 import parallel
 import vectors { vec2 }
 import ./fade
 import ./grid { meters }
-import ./picture { Picture, is_fully_lit, is_lit }
+import ./picture { Picture }
 import ./room { Projector, Room, WallPoint }
-import ./shares { Weight, full, share_out }
+import ./shares { Share, Weight, full, share_within }
 
 // `shares[x][y]` has a share for each projector, at the sample that's x to the right of the
 // picture's lower left corner and y above it.
 pub data Blend { shares: List<List<List<Int>>>, brightness: Brightness }
 
-// The most lux that the whole picture can have, and the projector that can't give more.
+// The most lux that the whole picture can have, and the projector that does the most for its
+// dimmest sample.
 pub data Brightness { lux: F64, limited_by: Int }
 
 // Whether these shares suit the sample at x and y.
@@ -36,79 +37,67 @@ fn lights_at(room: Room, picture: Picture, x: Int, y: Int) -> List<F64> {
   })
 }
 
+fn total_at(room: Room, picture: Picture, x: Int, y: Int) -> F64 {
+  lights_at(room, picture, x, y).sum()
+}
+
 // Whether this is all the light that gets to the picture's dimmest sample. However the light is
 // shared out, no even picture can have more.
 pub spec fn is_dimmest_light(room: Room, picture: Picture, lux: F64) -> Bool {
   side = picture.samples.side
   (any x in 0..side {
-    any y in 0..side { identical(lux, lights_at(room, picture, x, y).sum()) }
+    any y in 0..side { identical(lux, total_at(room, picture, x, y)) }
   })
     and every x in 0..side {
-      every y in 0..side { not (lux > lights_at(room, picture, x, y).sum()) }
+      every y in 0..side { not (lux > total_at(room, picture, x, y)) }
     }
 }
 
-// The brightest picture in which a projector that has `most` lux for a point can give its share.
-fn limit(most: F64, share: Int) -> F64 {
-  // Its share of that is all that it has, to within rounding. The range runs from far below
-  // starlight to far above sunlight.
-  claim if 0 < share <= full and 1e-30 <= most <= 1e30 {
-    (result * F64(share) / 1e6 - most).abs() <= most * 1e-12
+// The largest share that a projector with `most` lux for a point can take of a picture of `lux`.
+// It's rounded up, or the shares of the dimmest sample couldn't add up to the full total.
+fn limit(most: F64, lux: F64) -> Share {
+  // One share less is within what it has. The range runs from far below starlight to far above
+  // sunlight.
+  claim if 1e-30 <= most <= 1e30 and 1e-30 <= lux <= 1e30 {
+    F64(result - 1) * lux / 1e6 <= most * (1.0 + 1e-12)
   }
 
-  most * F64(full) / F64(share)
-}
-
-spec fn limit_at(room: Room, picture: Picture, x: Int, y: Int, at: Int, share: Int) -> F64 {
-  limit(room.projectors[at].lux_on(picture.sample(room, x, y)), share)
+  if most < lux { (most / lux * F64(full)).ceil().to_int_clamped(1, full) } else { full }
 }
 
 spec fn can_give(room: Room, picture: Picture, x: Int, y: Int, shares: [Int], lux: F64) -> Bool {
   shares.size <= room.projectors.size and every at, share in shares {
-    if share > 0 { not (lux > limit_at(room, picture, x, y, at, share)) }
+    if share > 0 {
+      share <= limit(room.projectors[at].lux_on(picture.sample(room, x, y)), lux)
+    }
   }
 }
 
-// Whether a picture of this many lux asks no projector for more light than it has at any sample.
+// Whether a picture of this many lux asks no projector for more than its limit at any sample.
 pub spec fn is_affordable(
   room: Room,
   picture: Picture,
   shares: [List<List<Int>>],
   lux: F64,
 ) -> Bool {
-  not lux.is_nan() and every x, column in shares {
+  every x, column in shares {
     every y, sample in column { can_give(room, picture, x, y, sample, lux) }
   }
 }
 
-// Whether the projector that's said to limit the picture gives all that it has at some sample.
-pub spec fn is_brightest(
-  room: Room,
-  picture: Picture,
-  shares: [List<List<Int>>],
-  brightness: Brightness,
-) -> Bool {
-  at = brightness.limited_by
-  brightness.lux == F64.infinity()
-    or 0 <= at < room.projectors.size and any x, column in shares {
-      any y, sample in column {
-        at < sample.size
-          and sample[at] > 0
-          and brightness.lux == limit_at(room, picture, x, y, at, sample[at])
-      }
-    }
-}
-
 pub fn Blend.new(room: Room, picture: Picture) -> Blend {
-  proved require is_fully_lit(room, picture.grid, picture.samples), picture.samples.side >= 1
+  proved require picture.samples.side >= 1
   claim is_fair_everywhere(room, picture, result.shares)
   claim is_affordable(room, picture, result.shares, result.brightness.lux)
-  claim is_brightest(room, picture, result.shares, result.brightness)
   claim is_dimmest_light(room, picture, result.brightness.lux)
 
+  brightness = brightest(room, picture)
   fades = parallel.map(room.projectors, projector => fade_of(room, picture, projector))
-  shares = parallel.filled_by(picture.samples.side, x => column_shares(room, picture, x, fades))
-  Blend { brightness: brightest(room, picture, shares), shares }
+  shares = parallel.filled_by(
+    picture.samples.side,
+    x => column_shares(room, picture, x, fades, brightness.lux),
+  )
+  Blend { shares, brightness }
 }
 
 fn fade_of(room: Room, picture: Picture, projector: Projector) -> List<List<fade.Strength>> {
@@ -132,39 +121,42 @@ fn column_shares(
   picture: Picture,
   x: Int,
   fades: [List<List<fade.Strength>>],
+  lux: F64,
 ) -> List<List<Int>> {
-  proved require is_fully_lit(room, picture.grid, picture.samples), 0 <= x < picture.samples.side
+  proved require picture.samples.side >= 1
   claim result.size == picture.samples.side
-  claim every y, sample in result { is_fair(room, picture, x, y, sample) }
+  claim every y, sample in result {
+    is_fair(room, picture, x, y, sample) and can_give(room, picture, x, y, sample, lux)
+  }
 
   List.filled_by(picture.samples.side, y => {
-    shares_at(room, picture, x, y, fades.map(strengths => strengths[x][y]))
+    shares_at(room, picture, x, y, fades.map(strengths => strengths[x][y]), lux)
   })
 }
 
 // A projector bids in proportion to the light that it can put on the sample, so that away from
-// their edges all of them work equally hard.
+// their edges all of them work equally hard. Where one fades out and the rest lack the light to
+// make a picture of `lux`, it fades later.
 fn shares_at(
   room: Room,
   picture: Picture,
   x: Int,
   y: Int,
   strengths: [fade.Strength],
+  lux: F64,
 ) -> List<Int> {
-  proved require is_lit(room, picture.grid, picture.samples.column + x, picture.samples.row + y)
-  claim is_fair(room, picture, x, y, result)
+  claim is_fair(room, picture, x, y, result) and can_give(room, picture, x, y, result, lux)
 
   point = picture.sample(room, x, y)
   weights: List<Weight> = List.filled_by(room.projectors.size, at => {
-    projector = room.projectors[at]
-    if picture.is_reached(room, projector, x, y) {
-      bid(projector.lux_on(point), strengths[at])
-    } else {
-      0
-    }
+    bid(room.projectors[at].lux_on(point), strengths[at])
   })
 
-  share_out(weights)
+  limits: List<Share> = room.projectors.map(projector => {
+    if picture.is_reached(room, projector, x, y) { limit(projector.lux_on(point), lux) } else { 0 }
+  })
+
+  share_within(weights, limits)
 }
 
 // Light counts in hundredths of a lux, up to ten times sunlight. The clamp only affects who does
@@ -175,36 +167,43 @@ fn bid(lux: F64, strength: fade.Strength) -> Weight {
   (lux * 100.0).to_int_clamped(1, 100_000_000) * strength
 }
 
-fn brightest(room: Room, picture: Picture, shares: [List<List<Int>>]) -> Brightness {
-  proved require is_fair_everywhere(room, picture, shares)
-  claim is_affordable(room, picture, shares, result.lux)
-  claim is_brightest(room, picture, shares, result)
+fn brightest(room: Room, picture: Picture) -> Brightness {
+  proved require picture.samples.side >= 1
+  claim is_dimmest_light(room, picture, result.lux)
 
-  var brightness = Brightness { lux: F64.infinity(), limited_by: 0 }
-  for x, column in shares {
-    // The brightness only falls, so the samples that are done can still afford it.
-    invariant is_affordable(room, picture, shares[..x], brightness.lux)
+  side = picture.samples.side
+  totals = parallel.filled_by(side, x => List.filled_by(side, y => total_at(room, picture, x, y)))
+  (x, y) = find_least(totals)
+  limited_by =
+    lights_at(room, picture, x, y).find_max_by(lux => lux) else panic("a hall has a projector")
+  Brightness { lux: totals[x][y], limited_by }
+}
 
-    for y, sample in column {
-      invariant is_affordable(room, picture, shares[..x], brightness.lux)
-      invariant every below in 0..y {
-        can_give(room, picture, x, below, column[below], brightness.lux)
-      }
+// The column and row of the smallest number.
+fn find_least(numbers: [List<F64>]) -> (Int, Int) {
+  proved require numbers.size > 0 and numbers[0].size > 0
+  claim 0 <= result.0 < numbers.size and 0 <= result.1 < numbers[result.0].size
+  claim every column in numbers { is_least(numbers[result.0][result.1], column) }
 
-      invariant is_brightest(room, picture, shares, brightness)
+  var found = (0, 0), least = numbers[0][0]
+  for x, column in numbers {
+    invariant 0 <= found.0 < numbers.size and 0 <= found.1 < numbers[found.0].size
+    invariant identical(least, numbers[found.0][found.1])
+    invariant every done in numbers[..x] { is_least(least, done) }
 
-      point = picture.sample(room, x, y)
-      spec earlier = brightness.lux
-      for at, share in sample {
-        invariant brightness.lux <= earlier
-        invariant can_give(room, picture, x, y, sample[..at], brightness.lux)
+    for y, number in column {
+      invariant 0 <= found.0 < numbers.size and 0 <= found.1 < numbers[found.0].size
+      invariant identical(least, numbers[found.0][found.1])
+      invariant every done in numbers[..x] { is_least(least, done) }
+      invariant is_least(least, column[..y])
 
-        if share == 0 { continue }
-        lux = limit(room.projectors[at].lux_on(point), share)
-        if lux < brightness.lux { brightness = Brightness { lux, limited_by: at } }
-      }
+      if number < least { (found, least) = ((x, y), number) }
     }
   }
 
-  brightness
+  found
+}
+
+spec fn is_least(least: F64, numbers: [F64]) -> Bool {
+  every number in numbers { not (least > number) }
 }

@@ -58,3 +58,12 @@ test "a pocket projector that's aimed at an overlap doesn't dim the picture" {
   expect blend_in(flat([pair[0], pair[1], straight("pocket", 0.05, 40.0)])).brightness.lux
     .is_near(100.0, 1e-6)
 }
+
+test "a weak projector at its limit isn't blamed, and the others still fade into each other" {
+  // a and b overlap in columns 37 to 39, and there the pocket projector has a thirtieth to give.
+  pocket = straight("pocket", 0.05, 40.0)
+  blend = blend_in(flat([pocket, straight("a", -1.85), straight("b", 1.85, 2400.0)]))
+  expect blend.brightness.limited_by == 1
+  expect every x in 37..40 { blend.shares[x][10][0] == 33_334 }
+  expect every x in 36..40 { blend.shares[x][10][1] > blend.shares[x + 1][10][1] }
+}

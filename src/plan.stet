@@ -76,11 +76,10 @@ pub fn Plan.new(hall: Hall) -> Plan {
     }
   }
 
-  // The picture asks no projector for more light than it has, and couldn't be any brighter.
+  // The picture asks no projector for more light than it has, beyond the rounding of its share.
   claim if succeeds {
-    (shares, brightness) = (result.blend.shares, result.blend.brightness)
-    blend.is_affordable(result.room, result.picture, shares, brightness.lux)
-      and blend.is_brightest(result.room, result.picture, shares, brightness)
+    (shares, lux) = (result.blend.shares, result.blend.brightness.lux)
+    blend.is_affordable(result.room, result.picture, shares, lux)
   }
 
   // It's as bright as all the projectors together can make its dimmest sample.
