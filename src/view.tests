@@ -42,3 +42,51 @@ test "a kink in the middle of the wall doesn't move the usual seat to one side" 
   kinked.wall.points.insert(2, hall.WallPoint { x: 0.3, y: 6.3 })
   expect View(kinked, Plan(kinked), pixels).camera.position.x.abs() < 0.5
 }
+
+// The part of the picture's width that can be seen from the usual seat.
+fn part_seen(hall: Hall) -> F64 {
+  plan = Plan(hall)
+  (view, side) = (View(hall, plan, pixels), plan.picture.samples.side)
+  var seen = 0
+  for x in 0..side {
+    point = plan.picture.sample(plan.room, x, side / 2)
+    pixel = view.camera.pixel_toward(point.position()) else continue
+    light = view.light_at(plan, pixel, shown => {
+      gray(if shown.spot.along.is_near(point.spot.along, 1e-6) { 1.0 } else { 0.0 })
+    })
+
+    if light.x > 1.0 { seen += 1 }
+  }
+
+  F64(seen) / F64(side)
+}
+
+// A part of the wall, a meter wide, juts out by `depth`, or is set back if that's negative. The
+// projectors light all of the wall between them.
+fn with_chimney(left: F64, depth: F64) -> Hall {
+  var described = flat([-4.0, 4.0].map(x => hall.Projector {
+    ..straight("p{x.to_int_clamped()}", x),
+    throw_ratio: 0.3,
+  }))
+
+  (right, front) = (left + 1.0, 6.0 - depth)
+  described.wall.points = [
+    (-5.0, 6.0),
+    (left, 6.0),
+    (left, front),
+    (right, front),
+    (right, 6.0),
+    (5.0, 6.0),
+  ].map(((x, y)) => hall.WallPoint { x, y })
+  Hall { ..described, picture: hall.Proportions { wide: 4, high: 1 } }
+}
+
+test "the usual seat faces the picture when its middle is on the side of a chimney" {
+  expect part_seen(with_chimney(0.2, 0.5)) > 0.85
+}
+
+test "the usual seat isn't just behind a pillar" {
+  pair =
+    flat([straight("a", -1.85), straight("b", 1.85)], [Pillar { x: 0.0, y: -1.2, diameter: 0.5 }])
+  expect part_seen(Hall { ..pair, picture: hall.Proportions { wide: 3, high: 1 } }) > 0.85
+}
