@@ -90,3 +90,17 @@ test "the usual seat isn't just behind a pillar" {
     flat([straight("a", -1.85), straight("b", 1.85)], [Pillar { x: 0.0, y: -1.2, diameter: 0.5 }])
   expect part_seen(Hall { ..pair, picture: hall.Proportions { wide: 3, high: 1 } }) > 0.85
 }
+
+type Aside = Int where -15 <= it <= 15
+type Behind = Int where 5 <= it <= 70
+
+test "wherever a chimney, a niche or a pillar is, the usual seat sees most of the picture" (
+  left: Aside,
+  is_niche: Bool,
+  pillar_x: Aside,
+  pillar_y: Behind,
+) {
+  var described = with_chimney(F64(left) / 10.0, if is_niche { -0.5 } else { 0.5 })
+  described.pillars = [Pillar { x: F64(pillar_x) / 10.0, y: F64(pillar_y) / -10.0, diameter: 0.5 }]
+  expect part_seen(described) > 0.75
+}
