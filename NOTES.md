@@ -41,6 +41,8 @@
 - Between samples, what one projector lacks is made up by those that have light to spare there.
 - The masks are dithered: neighboring pixels mix the two nearest of the 256 levels.
 - The printed brightness is rounded down, to a tenth of a lux.
+- With no `seat`, the preview is seen from in front of the picture's middle, as far back as its longer
+  side. The seat moves aside or forward if the wall or a pillar hides much from there.
 - A projector that lights none of the picture is named in the report, and still gets its files.
 - The grids are red, green, blue, yellow, magenta and cyan, in the projectors' order, and then repeat.
 - An unknown field, a projector inside a pillar, and names that differ only in case are refused.

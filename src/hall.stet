@@ -90,7 +90,7 @@ pub fn Position.point(self) -> Vec3<F64> { vec3<F64>(@x, @y, @z) }
 pub fn WallPoint.place(self) -> Vec2<F64> { vec2<F64>(@x, @y) }
 pub fn Pillar.center(self) -> Vec2<F64> { vec2<F64>(@x, @y) }
 
-fn Pillar.contains(self, place: Vec2<F64>) -> Bool {
+pub fn Pillar.contains(self, place: Vec2<F64>) -> Bool {
   (place - @center()).length() <= @diameter / 2.0
 }
 

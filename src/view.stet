@@ -5,6 +5,7 @@ import ./image { Color, gray }
 import ./lens { Lens }
 import ./plan { Plan }
 import ./room { WallPoint }
+import ./wall { Spot }
 
 const seated_eye_height = 1.2
 
@@ -17,7 +18,7 @@ pub data View { camera: Lens, pillars: List<Pillar> }
 pub fn View.new(hall: Hall, plan: Plan, pixels: Pixels) -> View {
   last = plan.picture.samples.side - 1
   middle = plan.picture.sample(plan.room, last / 2, 0)
-  seat = hall.seat?.point() else usual_seat(plan, middle)
+  seat = hall.seat?.point() else usual_seat(plan, hall.pillars, middle.spot)
   toward = middle.spot.place - seat.xy()
   turn = toward.x.atan2(toward.y)
   forward = vec2(turn.sin(), turn.cos())
@@ -44,28 +45,39 @@ pub fn View.new(hall: Hall, plan: Plan, pixels: Pixels) -> View {
   View { camera, pillars: hall.pillars }
 }
 
-// Out from the picture's middle, by its longer side, or less if the wall curls around. It goes the
-// way that the picture faces as a whole, so that a bump in the middle doesn't send it to one side.
-fn usual_seat(plan: Plan, middle: WallPoint) -> Vec3<F64> {
+// Out from the picture's middle by its longer side, the way that the picture faces as a whole. If
+// the wall or a pillar is in the way there, it moves aside or forward until it sees nine tenths as
+// much as the best seat does.
+fn usual_seat(plan: Plan, pillars: [Pillar], middle: Spot) -> Vec3<F64> {
+  spots = List.filled_by(plan.picture.samples.side, x => plan.picture.sample(plan.room, x, 0).spot)
   var facing = vec2(0.0, 0.0)
-  for x in 0..plan.picture.samples.side {
-    facing += plan.picture.sample(plan.room, x, 0).spot.normal
+  for spot in spots { facing += spot.normal }
+
+  // A picture that goes all the way around faces no way as a whole, so try its middle's way too.
+  var seats = List<Vec2<F64>>()
+  for heading in [facing.normalize_or_zero(), middle.normal] {
+    for tenths in reverse 1..11 {
+      out = heading * (plan.picture.size().max_abs_component() * F64(tenths) / 10.0)
+      for aside in [0.0, -0.1, 0.1, -0.2, 0.2] {
+        seats.push(middle.place + out + out.perpendicular() * aside)
+      }
+    }
   }
 
-  // A picture that goes all the way around faces no way as a whole.
-  normal = if facing.dot(middle.spot.normal) > 1.0 {
-    facing / facing.length()
-  } else {
-    middle.spot.normal
-  }
+  seen = seats.map(seat => spots.count(spot => is_seen(plan, pillars, seat, middle, spot)))
+  most = seen.max() else panic("there are seats to try")
+  chosen = seen.find_where(count => 10 * count >= 9 * most) else panic("the best seat will do")
+  Vec3.of(seats[chosen], seated_eye_height)
+}
 
-  place = middle.spot.place
-  var distance = plan.picture.size().max_abs_component()
-  if plan.room.wall.first_hit(place + normal * 0.001, normal) is some(hit) {
-    distance = min(distance, 0.9 * hit.reach)
-  }
-
-  Vec3.of(place + normal * distance, seated_eye_height)
+// Whether someone who looks from the seat toward `middle` sees the spot.
+fn is_seen(plan: Plan, pillars: [Pillar], seat: Vec2<F64>, middle: Spot, spot: Spot) -> Bool {
+  (forward, path) = (middle.place - seat, spot.place - seat)
+  path.cross(forward).abs() < steepest_slope * path.dot(forward)
+    and plan.room.wall.is_in_sight(spot, seat)
+    and not pillars.any(pillar => {
+      pillar.contains(seat) or (entry(pillar, seat, path) is some(reach) and reach < 1.0)
+    })
 }
 
 // The light that arrives through a place in the view, where 1 is white. `projected` gives the light
