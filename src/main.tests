@@ -53,6 +53,14 @@ test "it warns of a gap that the samples miss" with scenarios {
   })
 }
 
+test "it warns of a shadow that the samples miss" with scenarios {
+  // The pole's shadow runs from 5.03 to 5.07 meters along the wall.
+  with_hall(flat([straight("a", 0.05)], [hall.Pillar { x: 0.05, y: 5.0, diameter: 0.03 }]), () => {
+    expect run_command("hall.json out").stdout
+      .contains("5.00 to 5.10 m along the wall, so a dark line may show")
+  })
+}
+
 test "it exits with 1 if no picture fits" with scenarios {
   with_hall(flat([straight("a", 20.0)]), () => {
     expect run_command("hall.json out") == refusal(1, "{picture.NothingFits {}}")
