@@ -1,5 +1,7 @@
+import vectors { vec2 }
 import ./hall { Aim, Hall, Projector, Proportions }
 import ./halls { flat, straight }
+import ./model { Model }
 import ./plan { Plan }
 
 fn seams_between(left: Projector, right: Projector) -> List<(F64, F64)> {
@@ -29,4 +31,37 @@ test "a slanting seam is one stretch" {
   left = Projector { ..straight("a", -1.96), aim: roll }
   right = Projector { ..straight("b", 2.06), aim: roll }
   expect seams_between(left, right) == [(4.9, 5.2)]
+}
+
+type Place = Int where -1500 <= it <= 1500
+type Thickness = Int where 5 <= it <= 60
+
+test "every dark line that a pole or a step leaves is warned of, and nothing else" (
+  pole_x: Place,
+  step_x: Place,
+  diameter: Thickness,
+  depth: Thickness,
+) {
+  pole = hall.Pillar { x: F64(pole_x) / 1000.0, y: 5.0, diameter: F64(diameter) / 1000.0 }
+  var described = flat([straight("a", 0.0503)], [pole])
+  (step, back) = (F64(step_x) / 1000.0, 6.0 + F64(depth) / 1000.0)
+  described.wall.points =
+    [(-5.0, 6.0), (step, 6.0), (step, back), (5.0, back)].map(((x, y)) => hall.WallPoint { x, y })
+  plan = Plan(described)
+  (warned, left) = (find(plan.room, plan.picture), plan.picture.corner(plan.room).x)
+
+  places = List.filled_by(8000, at => left + plan.picture.size().x * (F64(at) + 0.5) / 8000.0)
+  (model, cautious) = (Model(described), Model(described, spare: 0.005))
+  for along in places {
+    if model.light(described.projectors[0], vec2(along, 2.0)) is none {
+      expect warned.any(seam => seam.from <= along <= seam.to)
+    }
+  }
+
+  for seam in warned {
+    expect places.any(along => {
+      seam.from <= along <= seam.to
+        and cautious.light(described.projectors[0], vec2(along, 2.0)) is none
+    })
+  }
 }
