@@ -6,8 +6,8 @@
 - **What is a rectangle on a curved wall?** Taken as a poster pasted on it: its width is measured
   along the curve. It isn't corrected to look flat from one seat.
 - **Is a picture "fully lit" if a gap runs between its samples?** Taken as yes, since the spec goes by
-  samples. The report warns wherever no one projector lights all four corners of a cell. It doesn't
-  notice a shadow that's thinner than a cell, such as a pole's.
+  samples. The report warns wherever no one projector lights all four corners of a cell with no
+  shadow between them. It looks for shadows at every millimeter.
 - **Must the picture be even between samples, and at each pixel?** Taken as: wherever the projectors
   have the light for it, and averaged over neighboring pixels. The brightness is set at the samples,
   so a dimly lit groove that's thinner than a cell stays dim. The masks have 8 bits, as projectors

@@ -21,7 +21,7 @@ pub fn describe(plan: Plan) -> Text {
 
   for seam in seams.find(plan.room, plan.picture) {
     text.add("""
-      Warning: projectors only just meet {seam.from.to_fixed(2)} to {seam.to.to_fixed(2)} m along the wall, so a dark line may show.
+      Warning: a thin shadow falls or projectors only just meet {seam.from.to_fixed(2)} to {seam.to.to_fixed(2)} m along the wall, so a dark line may show.
       Overlap them more, or lower sample_spacing.
 
       """)

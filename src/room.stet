@@ -53,13 +53,17 @@ pub fn Room.is_shadowed(self, projector: Projector, spot: Spot) -> Bool {
   @pillars.any(pillar => pillar.blocks(from, to))
 }
 
+// Whether the spot faces the projector, with no pillar and no other part of the wall between them.
+pub fn Room.has_clear_path(self, projector: Projector, spot: Spot) -> Bool {
+  not @is_shadowed(projector, spot) and @wall.is_in_sight(spot, projector.place())
+}
+
 // The place in the projector's image that lights a point, or none if its light doesn't get there.
 pub fn Room.pixel_lighting(self, projector: Projector, point: WallPoint) -> Vec2<F64>? {
   claim if @is_shadowed(projector, point.spot) { result is none }
 
   pixel = try projector.lens.pixel_toward(point.position())
-  if @is_shadowed(projector, point.spot) { return none }
-  if @wall.is_in_sight(point.spot, projector.place()) { pixel } else { none }
+  if @has_clear_path(projector, point.spot) { pixel } else { none }
 }
 
 // Follows the ray through a place in the projector's image.

@@ -1,17 +1,20 @@
-// Finds where projectors only just meet. Every sample there is lit, but a dark line that's thinner
-// than a cell could run between them.
+// Finds where projectors only just meet, or a thin shadow falls. Every sample there is lit, but a
+// dark line that's thinner than a cell could run between them.
 import parallel
 import ./grid { meters }
 import ./picture { Picture }
 import ./room { Room }
 
+// Shadows are looked for this many nanometers apart. A pillar's is always several times as wide.
+const probe_spacing = 1_000_000
+
 // In meters along the wall.
 pub data Stretch { from: F64, to: F64 }
 
-// Returns the stretches in which some cell of the picture has no one projector on all its corners.
+// Returns the stretches in which some cell of the picture has no one projector that lights it all.
 pub fn find(room: Room, picture: Picture) -> List<Stretch> {
   cells = picture.samples.side - 1
-  has_seam = parallel.filled_by(cells, x => any y in 0..cells { is_seam(room, picture, x, y) })
+  has_seam = parallel.filled_by(cells, x => is_seam(room, picture, x))
 
   var stretches = List<Stretch>()
   for x in 0..cells {
@@ -28,9 +31,21 @@ pub fn find(room: Room, picture: Picture) -> List<Stretch> {
   stretches
 }
 
-fn is_seam(room: Room, picture: Picture, x: Int, y: Int) -> Bool {
-  corners = [(x, y), (x + 1, y), (x, y + 1), (x + 1, y + 1)]
-  not room.projectors.any(projector => {
-    corners.all(((column, row)) => picture.is_reached(room, projector, column, row))
-  })
+// This is about the cells between the picture's columns x and x + 1.
+fn is_seam(room: Room, picture: Picture, x: Int) -> Bool {
+  // Shadows are upright, so one look across serves for all of them.
+  width = picture.grid.cell_width
+  left = picture.rectangle.left + x * width
+  spots = List.filled_by(
+    width / probe_spacing,
+    at => room.wall.spot_at(meters(left + (at + 1) * probe_spacing)),
+  )
+  unshadowed =
+    room.projectors.filter(projector => spots.all(spot => room.has_clear_path(projector, spot)))
+  any y in 0..picture.samples.side - 1 {
+    corners = [(x, y), (x + 1, y), (x, y + 1), (x + 1, y + 1)]
+    not unshadowed.any(projector => {
+      corners.all(((column, row)) => picture.is_reached(room, projector, column, row))
+    })
+  }
 }
