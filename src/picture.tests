@@ -33,3 +33,12 @@ test "a picture stays beside a shadow, unless another projector fills it" {
 test "there's no picture if the light misses the wall" {
   expect placed_in(flat([straight("a", 20.0)]), 16, 9) fails NothingFits {}
 }
+
+test "of two equal pictures, the one that's fewer meters from the wall's middle wins" {
+  // Both images are a meter wide. One is 1.55 meters to the right, and the other 0.9 up.
+  right = hall.Projector { ..straight("right", 1.55), throw_ratio: 6.0 }
+  var upper = hall.Projector { ..straight("upper", 0.05), throw_ratio: 6.0 }
+  upper.position.z = 2.9
+  placed = placed_in(flat([right, upper]), 4, 1)
+  expect placed[0] == 4.6 and placed[2] == 0.9
+}
