@@ -1,3 +1,4 @@
+import random
 import ./hall { Hall, Pillar, Proportions }
 import ./halls { flat, straight }
 
@@ -41,4 +42,43 @@ test "of two equal pictures, the one that's fewer meters from the wall's middle 
   upper.position.z = 2.9
   placed = placed_in(flat([right, upper]), 4, 1)
   expect placed[0] == 4.6 and placed[2] == 0.9
+}
+
+test "no equally large picture is nearer to the wall's middle" {
+  // Each image has the same size, and lies the same way on the samples, so they all tie.
+  var rng = random.new(u64(each(0..20))), projectors = List<hall.Projector>()
+  for at in 0..4 {
+    var projector = hall.Projector {
+      ..straight("p{at}", 0.013 + F64(rng.below(31) - 15) / 5.0),
+      throw_ratio: 6.0,
+    }
+
+    projector.position.z = 2.007 + F64(rng.below(15) - 7) / 5.0
+    projectors.push(projector)
+  }
+
+  room = Room(flat(projectors))
+  proportions = each(
+    Proportions { wide: 4, high: 1 },
+    Proportions { wide: 1, high: 1 },
+    Proportions { wide: 1, high: 2 },
+  )
+  grid = Grid(room.wall, proportions, 0.2)
+  chosen = choose(room, grid)
+  side = chosen.samples.side
+  for column in 0..=grid.columns - side {
+    for row in 0..=grid.rows - side {
+      if every x in 0..side {
+        every y in 0..side { is_lit(room, grid, column + x, row + y) }
+      } {
+        samples = Square { column, row, side }
+        other = Picture { grid, samples, rectangle: grid.rectangle(samples) }
+        expect from_middle(room, chosen) <= from_middle(room, other) + 1e-9
+      }
+    }
+  }
+}
+
+fn from_middle(room: Room, picture: Picture) -> F64 {
+  (picture.corner(room) + picture.size() / 2.0 - vec2(5.0, 2.0)).length()
 }
