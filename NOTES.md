@@ -29,7 +29,8 @@
 
 ## Other rules
 - The sampling grid's cells have the picture's proportions, and start at the wall's lower left.
-- Of equally large pictures, the one nearest the wall's middle wins, then the leftmost and lowest.
+- Of equally large pictures, the one nearest the middle of the wall's samples wins, then the leftmost
+  and lowest.
 - Any light counts as lit, however slanting, so the largest picture may be a dim one. Light that runs
   along the wall, from a lens that's within a micrometer of being in line with it, doesn't.
 - Pillars are 2 mm thicker all around than entered. They and the wall block light at every height.

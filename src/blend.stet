@@ -1,8 +1,6 @@
 // Sets the picture's brightness, and shares out every sample of it among the projectors.
 import parallel
-import vectors { vec2 }
 import ./fade
-import ./grid { meters }
 import ./picture { Picture }
 import ./room { Projector, Room, WallPoint }
 import ./shares { Share, Weight, full, share_within }
@@ -106,8 +104,7 @@ fn fade_of(room: Room, picture: Picture, projector: Projector) -> List<List<fade
     List.filled_by(side, y => margin_at(room, projector, picture.sample(room, x, y)))
   })
 
-  cell = vec2(meters(picture.grid.cell_width), meters(picture.grid.cell_height))
-  fade.strengths(margins, cell, min(picture.size().x, picture.size().y) / 3.0)
+  fade.strengths(margins, picture.grid.cell_size(), min(picture.size().x, picture.size().y) / 3.0)
 }
 
 // About how many meters a point is inside the projector's image, or none if it isn't reached.

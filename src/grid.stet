@@ -1,5 +1,6 @@
 // The sampling grid, laid out on the wall as if that were unrolled flat. Its cells have the
 // picture's proportions, so any square of samples spans a rectangle that has them exactly.
+import vectors { Vec2, vec2 }
 import ./hall { Length, Proportions }
 import ./room { WallPoint }
 import ./square { Square }
@@ -89,6 +90,9 @@ fn samples_along(length: F64, step: Int) -> Int {
 
   nanometers(length) / step + 1
 }
+
+// A cell's width and height in meters.
+pub fn Grid.cell_size(self) -> Vec2<F64> { vec2(meters(@cell_width), meters(@cell_height)) }
 
 pub fn Grid.sample(self, wall: Wall, column: Int, row: Int) -> WallPoint {
   claim identical(result.spot, wall.spot_at(F64(column * @cell_width) / 1e9))

@@ -58,7 +58,7 @@ pub fn choose(room: Room, grid: Grid) -> Picture {
     }
   }
 
-  samples = square.largest(lit, grid.rows) else fail NothingFits {}
+  samples = square.largest(lit, grid.rows, grid.cell_size()) else fail NothingFits {}
   if samples.side < 2 { fail NothingFits {} }
   Picture { grid, samples, rectangle: grid.rectangle(samples) }
 }

@@ -1,5 +1,6 @@
 // Finds the largest fully lit square of samples. The sampling grid's cells have the picture's
 // proportions, so on the wall that square is the largest picture.
+import vectors { Vec2, vec2 }
 
 // `side` by `side` samples, of which the lowest and leftmost is at `column` and `row`.
 pub data Square { column: Int, row: Int, side: Int }
@@ -27,8 +28,9 @@ spec fn is_largest_at(lit: [List<Bool>], right: Int, top: Int, side: Int) -> Boo
 }
 
 // `lit` has a list of `rows` samples for each column. Among squares of equal size, this chooses the
-// one nearest to the middle, and then the leftmost and lowest. Returns none if nothing is lit.
-pub fn largest(lit: [List<Bool>], rows: Size) -> Square? {
+// one nearest to the middle, given the width and height of a `cell`, and then the leftmost and
+// lowest. Returns none if nothing is lit.
+pub fn largest(lit: [List<Bool>], rows: Size, cell: Vec2<F64>) -> Square? {
   require every samples in lit { samples.size == rows }
 
   claim if result is some(best) {
@@ -58,7 +60,7 @@ pub fn largest(lit: [List<Bool>], rows: Size) -> Square? {
       found = Square { column: column + 1 - side, row: top - side, side }
       if side > best.side
           or (side == best.side
-            and found.off_center(lit.size, rows) < best.off_center(lit.size, rows)) {
+            and found.off_center(lit.size, rows, cell) < best.off_center(lit.size, rows, cell)) {
         best = found
       }
     }
@@ -96,7 +98,8 @@ fn next_sides(lit: [List<Bool>], column: Int, before: [Int]) -> List<Int> {
   sides
 }
 
-// How far the square's middle is from the grid's, in half samples across plus half samples up.
-fn Square.off_center(self, columns: Int, rows: Int) -> Int {
-  (2 * @column + @side - columns).abs() + (2 * @row + @side - rows).abs()
+// How far the square's middle is from the grid's.
+fn Square.off_center(self, columns: Int, rows: Int, cell: Vec2<F64>) -> F64 {
+  half_cells = vec2(F64(2 * @column + @side - columns), F64(2 * @row + @side - rows))
+  (half_cells * cell).length() / 2.0
 }

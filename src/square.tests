@@ -1,9 +1,9 @@
 // Reads a drawing with a line for each column, in which # is a lit sample.
 fn largest_in(drawing: [Str]) -> Square? {
-  largest(drawing.map(line => line.bytes.map(mark => mark == '#')), drawing[0].size)
+  largest(drawing.map(line => line.bytes.map(mark => mark == '#')), drawing[0].size, vec2(1.0, 1.0))
 }
 
-expect largest([], 0) is none
+expect largest([], 0, vec2(1.0, 1.0)) is none
 expect largest_in(["..", ".."]) is none
 expect largest_in(["..", ".#"]) == Square { column: 1, row: 1, side: 1 }
 
