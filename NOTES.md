@@ -1,6 +1,11 @@
 # Notes
 
 ## Open questions
+- **Should the picture give up width to be bright?** Taken as no, since the spec asks for the largest
+  that's lit, and any light counts. But on a wall that curves away from the projectors, that reaches
+  to where their light only grazes it. One such hall gets 7.1 m at 0.1 lux, where 5 m would have 28,
+  and some get 0.0 lux. Only the report's brightness shows it. The alternative is a field for the
+  least lux that counts as lit.
 - **Does "the same full total" mean the same brightness?** Taken as yes. A share is a part of the
   light on the wall, so the masks also dim whatever is brighter than the picture's dimmest point.
 - **What is a rectangle on a curved wall?** Taken as a poster pasted on it: its width is measured
@@ -10,10 +15,16 @@
   shadow between them. It looks for shadows at every millimeter.
 - **Must the picture be even between samples, and at each pixel?** Taken as: wherever the projectors
   have the light for it, and averaged over neighboring pixels. The brightness is set at the samples,
-  so a dimly lit groove that's thinner than a cell stays dim. The masks have 8 bits, as projectors
-  do, and are dithered. 16 bits would make each pixel right, but leave the dithering to the player.
+  so a dimly lit groove that's thinner than a cell stays dim, with no warning. The masks have 8 bits,
+  as projectors do, and are dithered. 16 bits would make each pixel right, but leave the dithering to
+  the player.
 - **Should it warp the travel pictures too?** The spec only lists grids, masks and a preview, so it
   doesn't. A show needs a player that warps each picture to match the grid.
+- **Should it refuse a wall that doubles back or crosses itself, or a `seat` behind the wall?** It
+  takes them as entered, so points in the wrong order give a smaller picture, and such a seat a dark
+  preview.
+- **Should a failed run leave all the old files?** It can leave some new, which don't match the rest.
+  It exits with 3, and the next run replaces them all. The alternative is to save all or none.
 
 ## Rules that must always hold
 1. At every sampled point in the picture, the projectors' whole-number shares add up to the same
@@ -31,8 +42,8 @@
 - The sampling grid's cells have the picture's proportions, and start at the wall's lower left.
 - Of equally large pictures, the one nearest the middle of the wall's samples wins, then the leftmost
   and lowest.
-- Any light counts as lit, however slanting, so the largest picture may be a dim one. Light that runs
-  along the wall, from a lens that's within a micrometer of being in line with it, doesn't.
+- Light that runs along the wall, from a lens that's within a micrometer of being in line with it,
+  doesn't light it.
 - Pillars are 2 mm thicker all around than entered. They and the wall block light at every height.
 - Projectors are ideal: even across the image, of one color, and with a true black.
 - In an overlap, a projector's share follows its light there, and fades over a third of the picture's
