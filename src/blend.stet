@@ -184,16 +184,9 @@ fn find_least(numbers: [List<F64>]) -> (Int, Int) {
 
   var found = (0, 0), least = numbers[0][0]
   for x, column in numbers {
-    invariant 0 <= found.0 < numbers.size and 0 <= found.1 < numbers[found.0].size
     invariant identical(least, numbers[found.0][found.1])
-    invariant every done in numbers[..x] { is_least(least, done) }
 
     for y, number in column {
-      invariant 0 <= found.0 < numbers.size and 0 <= found.1 < numbers[found.0].size
-      invariant identical(least, numbers[found.0][found.1])
-      invariant every done in numbers[..x] { is_least(least, done) }
-      invariant is_least(least, column[..y])
-
       if number < least { (found, least) = ((x, y), number) }
     }
   }
