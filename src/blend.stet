@@ -120,7 +120,6 @@ fn column_shares(
   fades: [List<List<fade.Strength>>],
   lux: F64,
 ) -> List<List<Int>> {
-  proved require picture.samples.side >= 1
   claim result.size == picture.samples.side
   claim every y, sample in result {
     is_fair(room, picture, x, y, sample) and can_give(room, picture, x, y, sample, lux)

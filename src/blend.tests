@@ -67,3 +67,14 @@ test "a weak projector at its limit isn't blamed, and the others still fade into
   expect every x in 37..40 { blend.shares[x][10][0] == 33_334 }
   expect every x in 36..40 { blend.shares[x][10][1] > blend.shares[x + 1][10][1] }
 }
+
+type Exponent = Int where -1080 <= it <= 60
+
+test "projectors can take the full total between them, even when that needs all their light" (
+  first: u16,
+  others: List<u16>,
+  exponent: Exponent,
+) {
+  lights = (others + [first]).map(part => (F64(part) + 0.1) * F64(2).pow(F64(exponent)))
+  expect lights.sum(most => Int(limit(most, lights.sum()))) >= full
+}
