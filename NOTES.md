@@ -1,44 +1,37 @@
 # Notes
 
 ## Open questions
-- **Should the picture give up width to be bright?** Taken as no, since the spec asks for the largest
-  that's lit, and any light counts. But on a wall that curves away from the projectors, that reaches
-  to where their light only grazes it. One such hall gets 7.1 m at 0.1 lux, where 5 m would have 28,
-  and some get 0.0 lux. Only the report's brightness shows it. The alternative is a field for the
-  least lux that counts as lit.
-- **Does "the same full total" mean the same brightness?** Taken as yes. A share is a part of the
-  light on the wall, so the masks also dim whatever is brighter than the picture's dimmest point.
-- **What is a rectangle on a curved wall?** Taken as a poster pasted on it: its width is measured
-  along the curve. It isn't corrected to look flat from one seat.
-- **Is a picture "fully lit" if a gap runs between its samples?** Taken as yes, since the spec goes by
-  samples. The report warns wherever no one projector lights all four corners of a cell with no
-  shadow between them. It looks for shadows at every millimeter.
-- **Must the picture be even between samples, and at each pixel?** Taken as: wherever the projectors
-  have the light for it, and averaged over neighboring pixels. The brightness is set at the samples,
-  so a dimly lit groove that's thinner than a cell stays dim, with no warning. The masks have 8 bits,
-  as projectors do, and are dithered. 16 bits would make each pixel right, but leave the dithering to
-  the player.
-- **Should it warp the travel pictures too?** The spec only lists grids, masks and a preview, so it
-  doesn't. A show needs a player that warps each picture to match the grid.
-- **Should it refuse a wall that doubles back or crosses itself, or a `seat` behind the wall?** It
-  takes them as entered, so points in the wrong order give a smaller picture, and such a seat a dark
-  preview.
-- **Should a failed run leave all the old files?** It can leave some new, which don't match the rest.
-  It exits with 3, and the next run replaces them all. The alternative is to save all or none.
+- **Must a printed brightness bring back the picture of a run that had a finer `least_lux`?** Taken as
+  no, since the brightness is still printed rounded down to a tenth. A run with a `least_lux` of 30.05
+  may print 30.0, and setting that can then admit a larger picture. A brightness of over 1,000,000 lux
+  can't be entered at all. The alternative for the first is to take `least_lux` only in tenths.
 
 ## Rules that must always hold
 1. At every sampled point in the picture, the projectors' whole-number shares add up to the same
-   full total.
+   full total, whatever `least_lux` is. The same total means the same brightness.
 2. A projector gets no share where a pillar blocks it, or anywhere else that its light doesn't reach.
-3. The picture has exactly the proportions that I asked for.
-4. The picture contains no unlit sample, and no larger one on the sampling grid is fully lit.
+3. The picture has exactly the proportions that I asked for, with its width measured along the wall.
+4. The picture contains no unlit sample, and no larger one on the sampling grid is fully lit. A
+   sample is lit if a projector reaches it, and all that do put at least `least_lux` on it together,
+   at full white. Light that falls short by less than a billionth of that is enough.
 5. With the masks on, a white picture is equally bright wherever it's lit, and nothing spills
    outside it.
 6. Where projectors overlap, their alignment grids land on top of each other.
 7. The printed brightness asks no projector for more light than it has at a sample, to within one
    of the million shares, and is all the light that the dimmest sample can get.
+8. The picture is never dimmer than `least_lux`, beyond that billionth.
 
 ## Other rules
+- `least_lux` is a number from 0 to 1,000,000, and 0 if it's left out. Anything else is refused with
+  exit 2, and the message names the field.
+- The picture isn't turned down to `least_lux`, and a projector that's too weak alone still takes its
+  share.
+- If no picture fits and `least_lux` is above 0, the message also suggests lowering it.
+- If `least_lux` is 0 and the printed brightness is under 10.0 lux, the report's last line warns that
+  the picture is very dim.
+- Lit goes by samples. The report warns wherever no one projector lights all four corners of a cell
+  with no shadow between them, and looks for shadows at every millimeter. A groove that's only dim
+  gets no warning.
 - The sampling grid's cells have the picture's proportions, and start at the wall's lower left.
 - Of equally large pictures, the one nearest the middle of the wall's samples wins, then the leftmost
   and lowest.
@@ -51,14 +44,16 @@
   is shorter, and the picture no dimmer.
 - The brightness is "limited by" the projector that puts the most light on the dimmest sample.
 - Between samples, what one projector lacks is made up by those that have light to spare there.
-- The masks are dithered: neighboring pixels mix the two nearest of the 256 levels.
+- The masks have 8 bits, and are dithered: neighboring pixels mix the two nearest of the 256 levels.
 - The printed brightness is rounded down, to a tenth of a lux.
 - With no `seat`, the preview is seen from in front of the picture's middle, as far back as its longer
   side. The seat moves aside or forward if the wall or a pillar hides much from there.
 - A projector that lights none of the picture is named in the report, and still gets its files.
 - The grids are red, green, blue, yellow, magenta and cyan, in the projectors' order, and then repeat.
+- A wall that doubles back or crosses itself, or a `seat` behind the wall, is taken as entered.
 - An unknown field, a projector inside a pillar, and names that differ only in case are refused.
 - So is a number far outside any real hall: a length over 1,000 m, a side of over 16,384 pixels, or
   over 25 million samples. The message gives the range.
-- Each file is replaced whole, but a run that fails may leave some old and some new. Other files in
-  the folder are left alone, and the hall's file is never overwritten.
+- Each file is replaced whole, but a run that fails may leave some old and some new, and exits with 3.
+  Other files in the folder are left alone, and the hall's file is never overwritten.
+- It doesn't warp the travel pictures. A show needs a player that warps each to match the grid.
