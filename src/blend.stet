@@ -1,7 +1,7 @@
 // Sets the picture's brightness, and shares out every sample of it among the projectors.
 import parallel
 import ./fade
-import ./picture { Picture }
+import ./picture { Picture, lights_on }
 import ./room { Projector, Room, WallPoint }
 import ./shares { Share, Weight, full, share_within }
 
@@ -29,10 +29,7 @@ pub spec fn is_fair_everywhere(room: Room, picture: Picture, shares: [List<List<
 
 // The lux that each projector's full white puts on the sample at x and y.
 fn lights_at(room: Room, picture: Picture, x: Int, y: Int) -> List<F64> {
-  point = picture.sample(room, x, y)
-  room.projectors.map(projector => {
-    if picture.is_reached(room, projector, x, y) { projector.lux_on(point) } else { 0.0 }
-  })
+  lights_on(room, picture.grid, picture.samples.column + x, picture.samples.row + y)
 }
 
 fn total_at(room: Room, picture: Picture, x: Int, y: Int) -> F64 {

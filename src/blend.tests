@@ -5,7 +5,7 @@ import ./halls { flat, straight }
 fn blend_in(hall: Hall) -> Blend {
   room = Room(hall)
   grid = Grid(room.wall, Proportions { wide: 4, high: 1 }, hall.sample_spacing)
-  Blend(room, picture.choose(room, grid))
+  Blend(room, picture.choose(room, grid, hall.least_lux))
 }
 
 test "one projector hands over to the next across their overlap" {

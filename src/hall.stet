@@ -10,6 +10,7 @@ pub type Meters = F64 where -1000.0 <= it <= 1000.0, "must be from -1000 to 1000
 pub type Length = F64 where 0.001 <= it <= 1000.0, "must be from 0.001 to 1000 meters"
 pub type Degrees = F64 where -360.0 <= it <= 360.0, "must be from -360 to 360 degrees"
 pub type Lumens = F64 where 0.0 < it <= 1e6, "must be above 0, and at most a million"
+pub type Lux = F64 where 0.0 <= it <= 1e6, "must be from 0 to 1,000,000 lux"
 pub type ThrowRatio = F64 where 0.01 <= it <= 100.0, "must be from 0.01 to 100"
 pub type LensShift = F64 where -10.0 <= it <= 10.0, "must be from -10 to 10 image heights"
 pub type Gamma = F64 where 0.1 <= it <= 10.0, "must be from 0.1 to 10"
@@ -25,6 +26,7 @@ pub data Hall is Json {
   projectors: Projectors,
   picture: Proportions = Proportions { wide: 16, high: 9 },
   sample_spacing: Length = 0.02,  // The longer side of a cell of the sampling grid.
+  least_lux: Lux = 0.0,           // The least light that counts as lighting a sample.
   seat: Position?,                // Where the preview is seen from.
 }
 

@@ -10,7 +10,7 @@ test "the example is read, and what it leaves out gets a default" {
   hall = parse(example)
   expect hall.projectors.map(projector => projector.lumens) == [3000.0, 4200.0, 2400.0]
   expect hall.wall.points[1].bulge == 1.5
-  expect hall.sample_spacing == 0.02
+  expect hall.sample_spacing == 0.02 and hall.least_lux == 0.0
   expect hall.projectors[1].lens_shift == 0.0 and hall.projectors[1].gamma == 2.2
 }
 
@@ -28,6 +28,16 @@ test "a number out of range is refused, with its place" {
   expect complaint("4200", "0") == `"projectors[1].lumens": must be above 0, and at most a million`
   expect complaint("4.4", "4400") == `"pillars[0].y": must be from -1000 to 1000 meters`
   expect complaint(`"high": 1`, `"high": 0`) == `"picture.high": must be 1 to 1000000`
+}
+
+test "least_lux is a number from 0 to a million" {
+  for value in ["0", "0.05", "1000000"] {
+    expect complaint(`"seat"`, "\"least_lux\": {value}, \"seat\"") == "accepted"
+  }
+
+  for value in ["-0.001", "1000000.1", "1e999", `"30"`, "null", "true", "[30]"] {
+    expect complaint(`"seat"`, "\"least_lux\": {value}, \"seat\"").contains("least_lux")
+  }
 }
 
 test "a wall that has no shape is refused" {

@@ -61,9 +61,104 @@ test "it warns of a shadow that the samples miss" with scenarios {
   })
 }
 
+const nothing_fits =
+  "no picture fits in the light: check the aims, and that the wall's points run from left to right"
+
 test "it exits with 1 if no picture fits" with scenarios {
   with_hall(flat([straight("a", 20.0)]), () => {
-    expect run_command("hall.json out") == refusal(1, "{picture.NothingFits {}}")
+    expect run_command("hall.json out") == refusal(1, nothing_fits)
+  })
+}
+
+// A projector of 400 by 300 pixels, whose image is as wide as it's far away.
+fn wide_angle(name: Str, x: F64, lumens: F64) -> hall.Projector {
+  hall.Projector {
+    ..straight(name, x, lumens),
+    position: hall.Position { x, y: 0.0, z: 2.05 },
+    throw_ratio: 1.0,
+    pixels: hall.Pixels { width: 400, height: 300 },
+  }
+}
+
+// A flat wall that's 4 meters ahead, for a square picture.
+fn near_wall(projectors: [hall.Projector], least_lux: hall.Lux = 0.0) -> hall.Hall {
+  var described = flat(projectors)
+  described.wall.points = [-5.0, 5.0].map(x => hall.WallPoint { x, y: 4.0 })
+  hall.Hall { ..described, picture: hall.Proportions { wide: 1, high: 1 }, least_lux }
+}
+
+// Half of a round column, whose sides the light only grazes.
+fn round_wall(least_lux: hall.Lux = 0.0) -> hall.Hall {
+  points: List<hall.WallPoint> = [
+    hall.WallPoint { x: -3.0, y: 8.0 },
+    hall.WallPoint { x: 3.0, y: 8.0, bulge: -3.0 },
+  ]
+  hall.Hall {
+    ..flat([wide_angle("a", 0.0, 3000.0)]),
+    wall: hall.WallShape { points, bottom: 0.5, top: 3.5 },
+    picture: hall.Proportions { wide: 3, high: 1 },
+    sample_spacing: 0.06,
+    least_lux,
+  }
+}
+
+fn expect_report(described: hall.Hall, report: Str) {
+  with_hall(described, () => {
+    expect run_command("hall.json out") == CommandResult { stdout: report }
+  })
+}
+
+test "least_lux trades width for brightness, and isn't what the picture is turned down to"
+    with scenarios {
+  expect_report(round_wall(least_lux: each(30.0, 32.5)), """
+    Picture:    5.46 m wide and 1.82 m high (3:1)
+    Left edge:  1.98 m along the wall, which is 9.42 m long
+    Lower edge: 1.08 m above the floor
+    Brightness: 32.5 lux, limited by a
+      a gives 100% of the light
+
+    """)
+}
+
+test "projectors that are too weak alone make up least_lux together" with scenarios {
+  expect_report(
+    near_wall([wide_angle("a", -0.85, 840.0), wide_angle("b", 0.85, 600.0)], 100.0),
+    """
+      Picture:    2.20 m wide and 2.20 m high (1:1)
+      Left edge:  3.90 m along the wall, which is 10.00 m long
+      Lower edge: 0.90 m above the floor
+      Brightness: 120.0 lux, limited by a
+        a gives 58% of the light
+        b gives 42% of the light
+
+      """,
+  )
+}
+
+test "a projector that has just least_lux lights its whole image" with scenarios {
+  expect_report(near_wall([wide_angle("a", 0.05, 1200.0)], least_lux: 100.0), """
+    Picture:    2.90 m wide and 2.90 m high (1:1)
+    Left edge:  3.50 m along the wall, which is 10.00 m long
+    Lower edge: 0.60 m above the floor
+    Brightness: 100.0 lux, limited by a
+      a gives 100% of the light
+
+    """)
+}
+
+test "if no picture has least_lux, it suggests lowering that, and saves nothing" with scenarios {
+  with_hall(near_wall([wide_angle("a", 0.05, 1200.0)], least_lux: 100.1), () => {
+    expect run_command("hall.json out") == refusal(1, "{nothing_fits}, or lower least_lux")
+    for name in ["a-grid", "a-mask", "preview"] { expect read_file_bytes("out/{name}.ppm") is none }
+  })
+}
+
+test "it exits with 2 when least_lux is out of range" with scenarios {
+  described = near_wall([wide_angle("a", 0.05, 1200.0)], least_lux: 7.0)
+  with_hall(described, () => {
+    write_file("hall.json", json.encode(described).replace(`"least_lux":7`, `"least_lux":-1`))
+    expect run_command("hall.json out")
+      == refusal(2, `"least_lux": must be from 0 to 1,000,000 lux`)
   })
 }
 

@@ -2,16 +2,19 @@
 import parallel
 import vectors { Vec2, vec2 }
 import ./grid { Grid, Rectangle, meters }
+import ./hall { Lux }
 import ./room { Projector, Room, WallPoint }
 import ./square { Square }
 
 pub data Picture { grid: Grid, samples: Square, rectangle: Rectangle }
 
-pub data NothingFits {}
+pub data NothingFits { least_lux: Lux }
 
 NothingFits is Shown {
   fn text(self) -> Text {
-    "no picture fits in the light: check the aims, and that the wall's points run from left to right"
+    checks = "check the aims, and that the wall's points run from left to right"
+    cure = if @least_lux > 0.0 { ", or lower least_lux" } else { "" }
+    "no picture fits in the light: {checks}{cure}"
   }
 }
 
@@ -19,47 +22,62 @@ pub fn reaches(room: Room, grid: Grid, projector: Projector, column: Int, row: I
   room.pixel_lighting(projector, grid.sample(room.wall, column, row)) is not none
 }
 
-pub fn is_lit(room: Room, grid: Grid, column: Int, row: Int) -> Bool {
+// The lux that each projector's full white puts on a sample.
+pub fn lights_on(room: Room, grid: Grid, column: Int, row: Int) -> List<F64> {
+  point = grid.sample(room.wall, column, row)
+  room.projectors.map(projector => {
+    if room.pixel_lighting(projector, point) is none { 0.0 } else { projector.lux_on(point) }
+  })
+}
+
+// A billionth may be missing, since the optics may work out an exact 100 as 99.999999999999.
+fn is_enough(lux: F64, least_lux: Lux) -> Bool { lux >= least_lux * (1.0 - 1e-9) }
+
+pub fn is_lit(room: Room, grid: Grid, least_lux: Lux, column: Int, row: Int) -> Bool {
+  // A hall with no least_lux is spared the time of adding up the light.
   room.projectors.any(projector => reaches(room, grid, projector, column, row))
+    and (least_lux == 0.0 or is_enough(lights_on(room, grid, column, row).sum(), least_lux))
 }
 
 // Whether these samples are all on the wall, and lit.
-pub spec fn is_fully_lit(room: Room, grid: Grid, samples: Square) -> Bool {
+pub spec fn is_fully_lit(room: Room, grid: Grid, least_lux: Lux, samples: Square) -> Bool {
   every column in samples.column..samples.column + samples.side {
     every row in samples.row..samples.row + samples.side {
-      0 <= column < grid.columns and 0 <= row < grid.rows and is_lit(room, grid, column, row)
+      0 <= column < grid.columns
+        and 0 <= row < grid.rows
+        and is_lit(room, grid, least_lux, column, row)
     }
   }
 }
 
-pub fn choose(room: Room, grid: Grid) -> Picture {
+pub fn choose(room: Room, grid: Grid, least_lux: Lux) -> Picture {
   claim if succeeds {
     result.grid == grid and result.rectangle == grid.rectangle(result.samples)
   }
 
   claim if succeeds {
-    result.samples.side >= 2 and is_fully_lit(room, grid, result.samples)
+    result.samples.side >= 2 and is_fully_lit(room, grid, least_lux, result.samples)
   }
 
   // Nothing larger is fully lit, and it only fails if not even one cell is.
   claim every other: Square {
-    if other.side >= 2 and is_fully_lit(room, grid, other) {
+    if other.side >= 2 and is_fully_lit(room, grid, least_lux, other) {
       succeeds and other.side <= result.samples.side
     }
   }
 
   lit = parallel.filled_by(grid.columns, column => {
-    List.filled_by(grid.rows, row => is_lit(room, grid, column, row))
+    List.filled_by(grid.rows, row => is_lit(room, grid, least_lux, column, row))
   })
 
   prove every other: Square {
-    if is_fully_lit(room, grid, other) {
+    if is_fully_lit(room, grid, least_lux, other) {
       square.is_all_lit(lit, other.column, other.row, other.side)
     }
   }
 
-  samples = square.largest(lit, grid.rows, grid.cell_size()) else fail NothingFits {}
-  if samples.side < 2 { fail NothingFits {} }
+  samples = square.largest(lit, grid.rows, grid.cell_size()) else fail NothingFits { least_lux }
+  if samples.side < 2 { fail NothingFits { least_lux } }
   Picture { grid, samples, rectangle: grid.rectangle(samples) }
 }
 

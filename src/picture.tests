@@ -5,7 +5,8 @@ import ./halls { flat, straight }
 // The picture's left, bottom, width and height, in meters.
 fn placed_in(hall: Hall, wide: hall.RatioTerm, high: hall.RatioTerm) -> List<F64> {
   room = Room(hall)
-  picture = choose(room, Grid(room.wall, Proportions { wide, high }, hall.sample_spacing))
+  grid = Grid(room.wall, Proportions { wide, high }, hall.sample_spacing)
+  picture = choose(room, grid, hall.least_lux)
   (corner, size) = (picture.corner(room), picture.size())
   [corner.x, corner.y, size.x, size.y].map(length => length.round_to(6))
 }
@@ -32,7 +33,22 @@ test "a picture stays beside a shadow, unless another projector fills it" {
 }
 
 test "there's no picture if the light misses the wall" {
-  expect placed_in(flat([straight("a", 20.0)]), 16, 9) fails NothingFits {}
+  expect placed_in(flat([straight("a", 20.0)]), 16, 9) fails NothingFits { .. }
+}
+
+test "light that falls short of least_lux by less than a billionth is enough, and no other" {
+  // The projector puts 100 lux on the wall.
+  described = flat([straight("a", 0.05)])
+  expect placed_in(Hall { ..described, least_lux: each(5e-324, 100.0, 100.000_000_09) }, 2, 1)
+    == [3.1, 1.0, 3.9, 1.95]
+  expect placed_in(Hall { ..described, least_lux: 100.000_000_11 }, 2, 1) fails NothingFits { .. }
+}
+
+test "light that a pillar blocks doesn't count toward least_lux" {
+  // Both projectors light the same place, but a's shadow runs from 4.05 to 4.45 along the wall.
+  pillar = Pillar { x: -0.35, y: 3.0, diameter: 0.2 }
+  described = flat([straight("a", 0.05), straight("b", 1.05)], [pillar])
+  expect placed_in(Hall { ..described, least_lux: 150.0 }, 2, 1) == [4.5, 1.35, 2.5, 1.25]
 }
 
 test "of two equal pictures, the one that's fewer meters from the wall's middle wins" {
@@ -64,12 +80,12 @@ test "no equally large picture is nearer to the wall's middle" {
     Proportions { wide: 1, high: 2 },
   )
   grid = Grid(room.wall, proportions, 0.2)
-  chosen = choose(room, grid)
+  chosen = choose(room, grid, 0.0)
   side = chosen.samples.side
   for column in 0..=grid.columns - side {
     for row in 0..=grid.rows - side {
       if every x in 0..side {
-        every y in 0..side { is_lit(room, grid, column + x, row + y) }
+        every y in 0..side { is_lit(room, grid, 0.0, column + x, row + y) }
       } {
         samples = Square { column, row, side }
         other = Picture { grid, samples, rectangle: grid.rectangle(samples) }

@@ -38,12 +38,12 @@ pub fn Plan.new(hall: Hall) -> Plan {
 
   // It has no unlit sample, and nothing larger is fully lit.
   claim if succeeds {
-    is_fully_lit(result.room, result.picture.grid, result.picture.samples)
+    is_fully_lit(result.room, result.picture.grid, hall.least_lux, result.picture.samples)
   }
 
   claim if succeeds {
     every other: Square {
-      if is_fully_lit(result.room, result.picture.grid, other) {
+      if is_fully_lit(result.room, result.picture.grid, hall.least_lux, other) {
         other.side <= result.picture.samples.side
       }
     }
@@ -53,7 +53,7 @@ pub fn Plan.new(hall: Hall) -> Plan {
   claim if Grid(Wall(hall.wall), hall.picture, hall.sample_spacing) returns its_grid {
     if Room(hall) returns its_room {
       every other: Square {
-        if other.side >= 2 and is_fully_lit(its_room, its_grid, other) { succeeds }
+        if other.side >= 2 and is_fully_lit(its_room, its_grid, hall.least_lux, other) { succeeds }
       }
     }
   }
@@ -87,8 +87,13 @@ pub fn Plan.new(hall: Hall) -> Plan {
     blend.is_dimmest_light(result.room, result.picture, result.blend.brightness.lux)
   }
 
+  // It's never dimmer than the hall's file allows, beyond a billionth.
+  claim if succeeds and hall.least_lux > 0.0 {
+    result.blend.brightness.lux >= hall.least_lux * (1.0 - 1e-9)
+  }
+
   room = Room(hall)
   grid = Grid(room.wall, hall.picture, hall.sample_spacing)
-  chosen = picture.choose(room, grid)
+  chosen = picture.choose(room, grid, hall.least_lux)
   Plan { blend: Blend(room, chosen), room, picture: chosen }
 }
