@@ -33,7 +33,8 @@ fn run(options: Options) {
   }
 
   save_pictures(options, described, plan) catch e { fail Failure.write_failed("{e}") }
-  io.write_stdout(report.describe(plan)) catch e { fail Failure.write_failed("{e}") }
+  text = report.describe(plan, described.least_lux)
+  io.write_stdout(text) catch e { fail Failure.write_failed("{e}") }
 }
 
 fn save_pictures(options: Options, described: hall.Hall, plan: Plan) {

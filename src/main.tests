@@ -108,6 +108,38 @@ fn expect_report(described: hall.Hall, report: Str) {
   })
 }
 
+const dim_warning =
+  "Warning: the picture is very dim. Set least_lux for a smaller, brighter one, or add light.\n"
+
+test "it warns of a very dim picture" with scenarios {
+  expect_report(round_wall(), """
+    Picture:    7.02 m wide and 2.34 m high (3:1)
+    Left edge:  1.20 m along the wall, which is 9.42 m long
+    Lower edge: 0.82 m above the floor
+    Brightness: 1.4 lux, limited by a
+      a gives 100% of the light
+    {dim_warning}
+    """)
+}
+
+fn report_of(described: hall.Hall) -> Text { report.describe(Plan(described), described.least_lux) }
+
+test "a picture is very dim if it's printed as under 10.0 lux, and least_lux is 0" {
+  // The image covers 12 square meters, so the first falls short of 10 lux only by a rounding.
+  (enough, short) =
+    (flat([straight("a", 0.05, 119.999_999_999)]), flat([straight("a", 0.05, 119.9)]))
+  expect report_of(enough).ends_with("10.0 lux, limited by a\n  a gives 100% of the light\n")
+  expect report_of(short)
+    .ends_with("9.9 lux, limited by a\n  a gives 100% of the light\n{dim_warning}")
+  expect report_of(hall.Hall { ..short, least_lux: 0.001 }) + dim_warning == report_of(short)
+}
+
+test "the warning of a dim picture comes after those of shadows" {
+  pole = hall.Pillar { x: 0.05, y: 5.0, diameter: 0.03 }
+  expect report_of(flat([straight("a", 0.05, 60.0)], [pole]))
+    .ends_with("or lower sample_spacing.\n{dim_warning}")
+}
+
 test "least_lux trades width for brightness, and isn't what the picture is turned down to"
     with scenarios {
   expect_report(round_wall(least_lux: each(30.0, 32.5)), """

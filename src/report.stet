@@ -1,17 +1,22 @@
 // What the command prints: enough to mark the picture's place on the wall with tape.
+import ./hall { Lux }
 import ./plan { Plan }
 import ./seams
 import ./shares
 
-pub fn describe(plan: Plan) -> Text {
+// A picture that's printed with fewer lux than this is warned of, unless the hall has a least_lux.
+const dim_lux = 10.0
+
+pub fn describe(plan: Plan, least_lux: Lux) -> Text {
   (corner, size) = (plan.picture.corner(plan.room), plan.picture.size())
   proportions = plan.picture.grid.proportions
   brightness = plan.blend.brightness
+  lux = rounded_down(brightness.lux)
   var text = """
     Picture:    {size.x.to_fixed(2)} m wide and {size.y.to_fixed(2)} m high ({proportions.wide}:{proportions.high})
     Left edge:  {corner.x.to_fixed(2)} m along the wall, which is {plan.room.wall.length.to_fixed(2)} m long
     Lower edge: {corner.y.to_fixed(2)} m above the floor
-    Brightness: {rounded_down(brightness.lux).to_fixed(1)} lux, limited by {plan.room.projectors[brightness.limited_by].name}
+    Brightness: {lux.to_fixed(1)} lux, limited by {plan.room.projectors[brightness.limited_by].name}
 
     """
 
@@ -25,6 +30,12 @@ pub fn describe(plan: Plan) -> Text {
       Overlap them more, or lower sample_spacing.
 
       """)
+  }
+
+  if least_lux == 0.0 and lux < dim_lux {
+    text.add(
+      "Warning: the picture is very dim. Set least_lux for a smaller, brighter one, or add light.\n"
+    )
   }
 
   text
