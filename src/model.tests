@@ -82,6 +82,11 @@ pub fn Model.light(self, projector: Projector, place: Vec2<F64>) -> Light? {
   }
 }
 
+// All the light that gets to a place.
+pub fn Model.lux(self, place: Vec2<F64>) -> F64 {
+  @hall.projectors.sum(projector => @light(projector, place)?.lux else 0.0)
+}
+
 // Goes straight across the floor until it meets the wall's front. Returns how far that was, and how
 // far along the wall it ended.
 fn Model.walk(self, from: Vec2<F64>, heading: Vec2<F64>) -> (F64, F64)? {

@@ -6,6 +6,7 @@ import ./halls { Shape }
 import ./mask
 import ./model { Model }
 import ./pattern
+import ./report
 import ./seams
 
 fn lumens_per_pixel(projector: Projector) -> F64 {
@@ -63,12 +64,62 @@ test "the picture is as bright as the light allows, however unequal the projecto
   for x in 0..side {
     for y in 0..side {
       place = corner + vec2(F64(40 * x), F64(16 * y)) / 1000.0
-      most = min(most, hall.projectors.sum(entry => model.light(entry, place)?.lux else 0.0))
-      least = min(least, hall.projectors.sum(entry => cautious.light(entry, place)?.lux else 0.0))
+      most = min(most, model.lux(place))
+      least = min(least, cautious.lux(place))
     }
   }
 
   expect least - 1e-6 < plan.blend.brightness.lux < most + 1e-6
+}
+
+// In these halls a cell is 100 by 40 millimeters, and the samples start 200 above the floor.
+fn coarse(shape: Shape, seed: Int, least_lux: F64) -> Hall {
+  Hall { ..halls.odd(shape, seed), sample_spacing: 0.1, least_lux }
+}
+
+fn coarse_place(column: Int, row: Int) -> Vec2<F64> {
+  vec2(F64(100 * column), F64(200 + 40 * row)) / 1000.0
+}
+
+test "the picture has least_lux at every sample, and no larger one has" {
+  set_time_limit(120s)
+  hall = coarse(each(Shape.all), each(2, 5), each(40.0, 130.0))
+  (plan, model, cautious) = (Plan(hall), Model(hall), Model(hall, spare: 0.005))
+  (grid, chosen) = (plan.picture.grid, plan.picture.samples)
+  expect every x in 0..chosen.side {
+    every y in 0..chosen.side {
+      model.lux(coarse_place(chosen.column + x, chosen.row + y)) >= hall.least_lux
+    }
+  }
+
+  is_bright = List.filled_by(grid.columns, column => {
+    List.filled_by(grid.rows, row => cautious.lux(coarse_place(column, row)) >= hall.least_lux)
+  })
+
+  larger = chosen.side + 1
+  for column in 0..=grid.columns - larger {
+    for row in 0..=grid.rows - larger {
+      expect is_bright[column..][..larger].any(samples => samples[row..][..larger].has(false))
+    }
+  }
+}
+
+test "setting least_lux to the printed brightness gives the same picture again" {
+  set_time_limit(120s)
+  hall = coarse(each(Shape.all), each(2, 5), each(0.0, 130.0))
+  plan = Plan(hall)
+  line = report.describe(plan, hall.least_lux).lines()[3]
+  printed = line.words().get(1)?.to_float() else panic("the fourth line has the brightness")
+  again = Plan(Hall { ..hall, least_lux: printed })
+  expect again.picture == plan.picture and again.blend == plan.blend
+}
+
+test "the masks are even in a picture that least_lux has made smaller" {
+  set_time_limit(120s)
+  hall = halls.odd(each(Shape.bay, Shape.wave), 2)
+  brighter = Hall { ..hall, least_lux: 1.2 * Plan(hall).blend.brightness.lux }
+  expect Plan(brighter).picture.samples.side < Plan(hall).picture.samples.side
+  expect_even(brighter)
 }
 
 // Light meters stand at the corners of 15 by 6 patches of the picture. Returns their readings, as
