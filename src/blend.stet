@@ -1,7 +1,8 @@
 // Sets the picture's brightness, and shares out every sample of it among the projectors.
 import parallel
 import ./fade
-import ./picture { Picture, lights_on }
+import ./hall { Lux }
+import ./picture { Picture, is_fully_lit, is_lit, lights_on }
 import ./room { Projector, Room, WallPoint }
 import ./shares { Share, Weight, full, share_within }
 
@@ -46,6 +47,19 @@ pub spec fn is_dimmest_light(room: Room, picture: Picture, lux: F64) -> Bool {
     and every x in 0..side {
       every y in 0..side { not (lux > total_at(room, picture, x, y)) }
     }
+}
+
+// The dimmest sample is lit like the rest, so the picture has the light that a lit sample needs.
+pub proof fn dimmest_is_lit(room: Room, picture: Picture, least_lux: Lux, lux: F64) {
+  require is_fully_lit(room, picture.grid, least_lux, picture.samples)
+  require is_dimmest_light(room, picture, lux)
+  claim if least_lux > 0.0 { lux >= least_lux * (1.0 - 1e-9) }
+
+  prove every x in 0..picture.samples.side {
+    every y in 0..picture.samples.side {
+      is_lit(room, picture.grid, least_lux, picture.samples.column + x, picture.samples.row + y)
+    }
+  }
 }
 
 // The largest share that a projector with `most` lux for a point can take of a picture of `lux`.

@@ -24,6 +24,15 @@ pub fn reaches(room: Room, grid: Grid, projector: Projector, column: Int, row: I
 
 // The lux that each projector's full white puts on a sample.
 pub fn lights_on(room: Room, grid: Grid, column: Int, row: Int) -> List<F64> {
+  claim result.size == room.projectors.size
+  claim every at, projector in room.projectors {
+    if reaches(room, grid, projector, column, row) {
+      identical(result[at], projector.lux_on(grid.sample(room.wall, column, row)))
+    } else {
+      result[at] == 0.0
+    }
+  }
+
   point = grid.sample(room.wall, column, row)
   room.projectors.map(projector => {
     if room.pixel_lighting(projector, point) is none { 0.0 } else { projector.lux_on(point) }
@@ -34,6 +43,13 @@ pub fn lights_on(room: Room, grid: Grid, column: Int, row: Int) -> List<F64> {
 fn is_enough(lux: F64, least_lux: Lux) -> Bool { lux >= least_lux * (1.0 - 1e-9) }
 
 pub fn is_lit(room: Room, grid: Grid, least_lux: Lux, column: Int, row: Int) -> Bool {
+  // No sample that has the light is passed over, and none that lacks it is lit.
+  claim result
+    == ((any projector in room.projectors { reaches(room, grid, projector, column, row) })
+      and if least_lux > 0.0 {
+        lights_on(room, grid, column, row).sum() >= least_lux * (1.0 - 1e-9)
+      })
+
   // A hall with no least_lux is spared the time of adding up the light.
   room.projectors.any(projector => reaches(room, grid, projector, column, row))
     and (least_lux == 0.0 or is_enough(lights_on(room, grid, column, row).sum(), least_lux))

@@ -95,5 +95,7 @@ pub fn Plan.new(hall: Hall) -> Plan {
   room = Room(hall)
   grid = Grid(room.wall, hall.picture, hall.sample_spacing)
   chosen = picture.choose(room, grid, hall.least_lux)
-  Plan { blend: Blend(room, chosen), room, picture: chosen }
+  blended = Blend(room, chosen)
+  proof blend.dimmest_is_lit(room, chosen, hall.least_lux, blended.brightness.lux)
+  Plan { blend: blended, room, picture: chosen }
 }
