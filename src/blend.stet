@@ -49,6 +49,21 @@ pub spec fn is_dimmest_light(room: Room, picture: Picture, lux: F64) -> Bool {
     }
 }
 
+// Whether the picture is as dim as this at some sample, and no projector puts more light there than
+// the one that it's limited by.
+pub spec fn is_rightly_blamed(room: Room, picture: Picture, brightness: Brightness) -> Bool {
+  0 <= brightness.limited_by < room.projectors.size and any x in 0..picture.samples.side {
+    any y in 0..picture.samples.side {
+      identical(brightness.lux, total_at(room, picture, x, y))
+        and gives_most(lights_at(room, picture, x, y), brightness.limited_by)
+    }
+  }
+}
+
+spec fn gives_most(lights: [F64], at: Int) -> Bool {
+  0 <= at < lights.size and every other in lights { not (other > lights[at]) }
+}
+
 // The dimmest sample is lit like the rest, so the picture has the light that a lit sample needs.
 pub proof fn dimmest_is_lit(room: Room, picture: Picture, least_lux: Lux, lux: F64) {
   require is_fully_lit(room, picture.grid, least_lux, picture.samples)
@@ -99,6 +114,7 @@ pub fn Blend.new(room: Room, picture: Picture) -> Blend {
   claim is_fair_everywhere(room, picture, result.shares)
   claim is_affordable(room, picture, result.shares, result.brightness.lux)
   claim is_dimmest_light(room, picture, result.brightness.lux)
+  claim is_rightly_blamed(room, picture, result.brightness)
 
   brightness = brightest(room, picture)
   fades = parallel.map(room.projectors, projector => fade_of(room, picture, projector))
@@ -177,6 +193,7 @@ fn bid(lux: F64, strength: fade.Strength) -> Weight {
 fn brightest(room: Room, picture: Picture) -> Brightness {
   proved require picture.samples.side >= 1
   claim is_dimmest_light(room, picture, result.lux)
+  claim is_rightly_blamed(room, picture, result)
 
   side = picture.samples.side
   totals = parallel.filled_by(side, x => List.filled_by(side, y => total_at(room, picture, x, y)))

@@ -178,6 +178,29 @@ test "a projector that has just least_lux lights its whole image" with scenarios
     """)
 }
 
+test "it's limited by the projector that puts the most light on the dimmest sample" with scenarios {
+  // The near one is listed first, and is the brighter at the bottom of the picture.
+  near = hall.Projector {
+    ..wide_angle("near", 0.0, 1200.0),
+    position: hall.Position { x: 0.0, y: 2.5, z: 0.5 },
+    aim: hall.Aim { tilt: 40.0 },
+    throw_ratio: 0.4,
+  }
+
+  points: List<hall.WallPoint> = [-1.0, 1.0].map(x => hall.WallPoint { x, y: 4.0 })
+  var described = near_wall([near, wide_angle("far", 0.05, 1200.0)])
+  described.wall = hall.WallShape { points, bottom: 1.0, top: 3.0 }
+  expect_report(described, """
+    Picture:    2.00 m wide and 2.00 m high (1:1)
+    Left edge:  0.00 m along the wall, which is 2.00 m long
+    Lower edge: 1.00 m above the floor
+    Brightness: 118.3 lux, limited by far
+      near gives 31% of the light
+      far gives 69% of the light
+
+    """)
+}
+
 test "if no picture has least_lux, it suggests lowering that, and saves nothing" with scenarios {
   with_hall(near_wall([wide_angle("a", 0.05, 1200.0)], least_lux: 100.1), () => {
     expect run_command("hall.json out") == refusal(1, "{nothing_fits}, or lower least_lux")

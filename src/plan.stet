@@ -87,6 +87,11 @@ pub fn Plan.new(hall: Hall) -> Plan {
     blend.is_dimmest_light(result.room, result.picture, result.blend.brightness.lux)
   }
 
+  // It's limited by the projector that puts the most light on that sample.
+  claim if succeeds {
+    blend.is_rightly_blamed(result.room, result.picture, result.blend.brightness)
+  }
+
   // It's never dimmer than the hall's file allows, beyond a billionth.
   claim if succeeds and hall.least_lux > 0.0 {
     result.blend.brightness.lux >= hall.least_lux * (1.0 - 1e-9)

@@ -8,6 +8,10 @@ import ./shares
 const dim_lux = 10.0
 
 pub fn describe(plan: Plan, least_lux: Lux) -> Text {
+  claim result.contains(
+    "limited by {plan.room.projectors[plan.blend.brightness.limited_by].name}\n"
+  )
+
   (corner, size) = (plan.picture.corner(plan.room), plan.picture.size())
   proportions = plan.picture.grid.proportions
   brightness = plan.blend.brightness
