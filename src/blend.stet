@@ -1,4 +1,6 @@
 // Sets the picture's brightness, and shares out every sample of it among the projectors.
+part proofs/blend
+
 import parallel
 import ./fade
 import ./hall { Lux }
@@ -89,9 +91,36 @@ fn limit(most: F64, lux: F64) -> Share {
   if most < lux { (most / lux * F64(full)).ceil().to_int_clamped(1, full) } else { full }
 }
 
+fn limits_at(room: Room, picture: Picture, x: Int, y: Int, lux: F64) -> List<Share> {
+  point = picture.sample(room, x, y)
+  room.projectors.map(projector => {
+    if picture.is_reached(room, projector, x, y) { limit(projector.lux_on(point), lux) } else { 0 }
+  })
+}
+
+// Whether the prover can follow the rounding in a picture of this many lux.
+fn is_ordinary(lux: F64) -> Bool { 1e-50 <= lux <= 1e50 }
+
+// The limits are proved to leave room for the full total in any ordinary picture, and no hall is
+// known in which they don't. If one has such a sample, the total comes first, and they're lifted.
+fn with_room(take limits: List<Share>, lux: F64) -> List<Share> {
+  if is_ordinary(lux) or limits.sum() >= full { return limits }
+  limits.map(most => if most > 0 { full } else { 0 })
+}
+
+spec fn needs_lifting(room: Room, picture: Picture, x: Int, y: Int, lux: F64) -> Bool {
+  not is_ordinary(lux) and limits_at(room, picture, x, y, lux).sum() < full
+}
+
+// Whether some projector reaches the sample, and all of them together have this many lux for it.
+spec fn has_light(room: Room, picture: Picture, x: Int, y: Int, lux: F64) -> Bool {
+  (any projector in room.projectors { picture.is_reached(room, projector, x, y) })
+    and not (lux > total_at(room, picture, x, y))
+}
+
 spec fn can_give(room: Room, picture: Picture, x: Int, y: Int, shares: [Int], lux: F64) -> Bool {
   shares.size <= room.projectors.size and every at, share in shares {
-    if share > 0 {
+    if share > 0 and not needs_lifting(room, picture, x, y, lux) {
       share <= limit(room.projectors[at].lux_on(picture.sample(room, x, y)), lux)
     }
   }
@@ -111,12 +140,14 @@ pub spec fn is_affordable(
 
 pub fn Blend.new(room: Room, picture: Picture) -> Blend {
   proved require picture.samples.side >= 1
+  proved require is_fully_lit(room, picture.grid, 0.0, picture.samples)
   claim is_fair_everywhere(room, picture, result.shares)
   claim is_affordable(room, picture, result.shares, result.brightness.lux)
   claim is_dimmest_light(room, picture, result.brightness.lux)
   claim is_rightly_blamed(room, picture, result.brightness)
 
   brightness = brightest(room, picture)
+  proof has_light_everywhere(room, picture, brightness.lux)
   fades = parallel.map(room.projectors, projector => fade_of(room, picture, projector))
   shares = parallel.filled_by(
     picture.samples.side,
@@ -147,6 +178,7 @@ fn column_shares(
   fades: [List<List<fade.Strength>>],
   lux: F64,
 ) -> List<List<Int>> {
+  proved require every y in 0..picture.samples.side { has_light(room, picture, x, y, lux) }
   claim result.size == picture.samples.side
   claim every y, sample in result {
     is_fair(room, picture, x, y, sample) and can_give(room, picture, x, y, sample, lux)
@@ -168,6 +200,7 @@ fn shares_at(
   strengths: [fade.Strength],
   lux: F64,
 ) -> List<Int> {
+  proved require has_light(room, picture, x, y, lux)
   claim is_fair(room, picture, x, y, result) and can_give(room, picture, x, y, result, lux)
 
   point = picture.sample(room, x, y)
@@ -175,11 +208,12 @@ fn shares_at(
     bid(room.projectors[at].lux_on(point), strengths[at])
   })
 
-  limits: List<Share> = room.projectors.map(projector => {
-    if picture.is_reached(room, projector, x, y) { limit(projector.lux_on(point), lux) } else { 0 }
-  })
+  limits = limits_at(room, picture, x, y, lux)
+  proof if is_ordinary(lux) {
+    limits_leave_room(limits, lights_at(room, picture, x, y), lux)
+  }
 
-  share_within(weights, limits)
+  share_within(weights, with_room(limits, lux))
 }
 
 // Light counts in hundredths of a lux, up to ten times sunlight. The clamp only affects who does

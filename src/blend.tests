@@ -78,3 +78,15 @@ test "projectors can take the full total between them, even when that needs all 
   lights = (others + [first]).map(part => (F64(part) + 0.1) * F64(2).pow(F64(exponent)))
   expect lights.sum(most => Int(limit(most, lights.sum()))) >= full
 }
+
+test "projectors that are too faint for the proof still share by their lumens" {
+  lumens = each(1e-60, 1e-300)
+  blend = blend_in(flat([straight("a", 0.05, lumens), straight("b", 0.05, 3.0 * lumens)]))
+  expect not is_ordinary(blend.brightness.lux)
+  expect blend.shares.all(column => column.all(sample => (sample[0] - 250_000).abs() <= 1))
+}
+
+test "limits are only lifted if they fall short, and never for a projector that has none" {
+  expect with_room([400_000, 0, 600_000], 1e-60) == [400_000, 0, 600_000]
+  expect with_room([1, 0, 1], F64.infinity()) == [full, 0, full]
+}

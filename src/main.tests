@@ -201,6 +201,19 @@ test "it's limited by the projector that puts the most light on the dimmest samp
     """)
 }
 
+test "a projector that has under a hundredth of the light still takes its share" with scenarios {
+  pair = [wide_angle("a", 0.05, 1190.4), wide_angle("b", 0.05, 9.6)]
+  expect_report(near_wall(pair, least_lux: each(0.0, 100.0)), """
+    Picture:    2.90 m wide and 2.90 m high (1:1)
+    Left edge:  3.50 m along the wall, which is 10.00 m long
+    Lower edge: 0.60 m above the floor
+    Brightness: 100.0 lux, limited by a
+      a gives 99% of the light
+      b gives 1% of the light
+
+    """)
+}
+
 test "if no picture has least_lux, it suggests lowering that, and saves nothing" with scenarios {
   with_hall(near_wall([wide_angle("a", 0.05, 1200.0)], least_lux: 100.1), () => {
     expect run_command("hall.json out") == refusal(1, "{nothing_fits}, or lower least_lux")

@@ -12,8 +12,10 @@ pub type Weight = Int where 0 <= it <= 1 << 43
 // Returns a share for each weight, in proportion to it but never above its limit. What one can't
 // take goes to the rest, again by their weights, so one that's fading out keeps fading.
 pub fn share_within(weights: [Weight], limits: [Share]) -> List<Int> {
-  require weights.size == limits.size, limits.sum() >= full
+  proved require weights.size == limits.size and limits.sum() >= full
+  proved require every weight in weights { weight > 0 }
 
+  claim terminates
   claim result.size == limits.size
   claim result.sum() == full
   claim every at, share in result { 0 <= share <= limits[at] }
@@ -21,6 +23,7 @@ pub fn share_within(weights: [Weight], limits: [Share]) -> List<Int> {
   // Each round either gives out all that's left, or brings one more share to its limit.
   var shares = List.filled(limits.size, 0), left: Share = full
   while left > 0 {
+    decreases left
     invariant shares.size == limits.size and shares.sum() + left == full
     invariant every at, share in shares { 0 <= share <= limits[at] }
 
@@ -28,9 +31,16 @@ pub fn share_within(weights: [Weight], limits: [Share]) -> List<Int> {
       if shares[at] < limits[at] { weights[at] } else { 0 }
     })
 
-    for at, offered in share_out(bidding, left) {
+    prove any at in 0..limits.size { shares[at] < limits[at] }
+    offers = share_out(bidding, left)
+    spec before = left
+    for at, offered in offers {
       invariant shares.size == limits.size and shares.sum() + left == full
       invariant every other, share in shares { 0 <= share <= limits[other] }
+      invariant left <= before and (left < before or offers[..at].sum() == 0)
+      invariant every later in at..offers.size {
+        offers[later] == 0 or shares[later] < limits[later]
+      }
 
       taken = min(offered, limits[at] - shares[at])
       shares[at] += taken
@@ -44,7 +54,7 @@ pub fn share_within(weights: [Weight], limits: [Share]) -> List<Int> {
 // Divides `total` in proportion to the weights. What one share loses by rounding is carried to the
 // next, so nothing is lost in the end.
 fn share_out(weights: [Weight], total: Share = full) -> List<Int> {
-  require weights.any(weight => weight > 0)
+  proved require weights.any(weight => weight > 0)
 
   claim result.size == weights.size
   claim result.sum() == total
