@@ -33,7 +33,6 @@ proof fn limits_account_for_lights(limits: [Share], lights: [F64], lux: F64) {
     limits_account_for_lights(limits[..last], lights[..last], lux)
     one_more(limits[..last].sum(), lights[..last].sum(), limits[last], lights[last], lux)
     prove identical(lights.sum(), lights[..last].sum() + lights[last])
-    prove limits.sum() == limits[..last].sum() + limits[last]
   }
 }
 
