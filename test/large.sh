@@ -14,3 +14,8 @@ for name in left middle right; do
   test "$(wc -c < "pictures/$name-grid.ppm")" -eq $((17 + 3 * 3840 * 2160))
   test "$(wc -c < "pictures/$name-mask.ppm")" -eq $((17 + 3 * 3840 * 2160))
 done
+
+# With a least_lux, the light is also added up at every sample of the wall.
+sed 's/"picture":/"least_lux": 170, "picture":/' hall.json > brighter.json
+"$PROGRAM" brighter.json pictures > report
+awk '$1 == "Brightness:" { lux = $2 } END { exit !(lux >= 170) }' report
