@@ -1,10 +1,7 @@
 # Notes
 
 ## Open questions
-- **Must a printed brightness bring back the picture of a run that had a finer `least_lux`?** Taken as
-  no, since the brightness is still printed rounded down to a tenth. A run with a `least_lux` of 30.05
-  may print 30.0, and setting that can then admit a larger picture. A brightness of over 1,000,000 lux
-  can't be entered at all. The alternative for the first is to take `least_lux` only in tenths.
+None.
 
 ## Rules that must always hold
 1. At every sampled point in the picture, the projectors' whole-number shares add up to the same
@@ -20,6 +17,12 @@
 7. The printed brightness asks no projector for more light than it has at a sample, to within one
    of the million shares, and is all the light that the dimmest sample can get.
 8. The picture is never dimmer than `least_lux`, beyond that billionth.
+9. With all its frames showing, each part of a photo lands in the same place from every projector,
+   and gets the light that it asks for, as evenly as the masks give white.
+10. No pixel of a frame is brighter than its mask's, and it's black unless its middle lands on the
+    photo.
+11. A photo is never stretched, and never loses more than `--crop` allows.
+12. Neither a photo nor the hall's file is ever overwritten.
 
 ## Other rules
 - `least_lux` is a number from 0 to 1,000,000, and 0 if it's left out. Anything else is refused with
@@ -45,7 +48,9 @@
 - The brightness is "limited by" the projector that puts the most light on the dimmest sample.
 - Between samples, what one projector lacks is made up by those that have light to spare there.
 - The masks have 8 bits, and are dithered: neighboring pixels mix the two nearest of the 256 levels.
-- The printed brightness is rounded down, to a tenth of a lux.
+- The printed brightness is rounded down, to a tenth of a lux. Setting `least_lux` to it needn't
+  bring back the picture if the first run's `least_lux` was finer than a tenth, or if it's over
+  1,000,000 lux, which can't be entered.
 - With no `seat`, the preview is seen from in front of the picture's middle, as far back as its longer
   side. The seat moves aside or forward if the wall or a pillar hides much from there.
 - A projector that lights none of the picture is named in the report, and still gets its files.
@@ -55,5 +60,19 @@
 - So is a number far outside any real hall: a length over 1,000 m, a side of over 16,384 pixels, or
   over 25 million samples. The message gives the range.
 - Each file is replaced whole, but a run that fails may leave some old and some new, and exits with 3.
-  Other files in the folder are left alone, and the hall's file is never overwritten.
-- It doesn't warp the travel pictures. A show needs a player that warps each to match the grid.
+  Other files in the folder are left alone.
+- Every photo is checked before anything is saved, and read again when its turn comes, so that memory
+  doesn't grow with their number. One that has gone bad in between gives exit 3.
+- A photo with a value above its largest is invalid. So is one with anything after its last pixel but
+  blanks, comments or another PPM image, which are ignored.
+- In each of red, green and blue, a photo asks for (value ÷ largest value)^2.2 of the picture's
+  brightness, whatever each projector's `gamma` is.
+- A frame's pixel gives the average light of the photo's pixels that it covers. A checkerboard of four
+  or more each way to a pixel comes out at half the light, within 5%. A small photo is enlarged by
+  mixing the light of the four nearest pixels.
+- An all-white photo that covers the picture gives the masks, byte for byte.
+- A photo's line in the report gives the size of the part that shows, and the nearest whole percentage
+  that's cut off, with halves rounded up.
+- A frame left from an earlier show is a file in a projector's folder that's named with three digits
+  and `.ppm`, past the last photo's number. It's left alone, and is the report's first warning. Old
+  previews aren't warned of, and nor is anything in a run with no photos.
