@@ -26,15 +26,20 @@ pub fn draw(plan: Plan, at: Int) -> Image {
   }
 
   projector = plan.room.projectors[at]
-  steps = List.filled_by(white + 1, signal => (F64(signal) / F64(white)).pow(projector.gamma))
-  Image.painted(projector.lens.pixels, pixel => gray(level(plan, at, steps, pixel)))
+  steps = steps_for(projector.gamma)
+  Image.painted(projector.lens.pixels, pixel => gray(level(power(plan, at, pixel), steps, pixel)))
 }
 
-// The mask's value for one pixel, where 0 is black and 1 is white.
-fn level(plan: Plan, at: Int, steps: [F64], pixel: Vec2<F64>) -> F64 {
-  claim result == 0.0 or lands_in_picture(plan, at, pixel)
+// The power of each signal.
+pub fn steps_for(gamma: F64) -> List<F64> {
+  List.filled_by(white + 1, signal => (F64(signal) / F64(white)).pow(gamma))
+}
 
-  F64(dithered(power(plan, at, pixel), steps, pixel)) / F64(white)
+// The value that gives a pixel the power that's wanted, where 0 is black and 1 is white.
+pub fn level(wanted: F64, steps: [F64], pixel: Vec2<F64>) -> F64 {
+  claim if wanted == 0.0 { result == 0.0 }
+
+  F64(dithered(wanted, steps, pixel)) / F64(white)
 }
 
 // The signal for a pixel, given the power of each signal in `steps`. In a dim picture, one step can
@@ -53,7 +58,7 @@ fn dithered(wanted: F64, steps: [F64], pixel: Vec2<F64>) -> Int {
 }
 
 // The part of its full light that one pixel should give.
-fn power(plan: Plan, at: Int, pixel: Vec2<F64>) -> F64 {
+pub fn power(plan: Plan, at: Int, pixel: Vec2<F64>) -> F64 {
   claim result == 0.0 or lands_in_picture(plan, at, pixel)
 
   :wall(point) = plan.room.follow(plan.room.projectors[at], pixel) else return 0.0

@@ -83,3 +83,10 @@ pub fn Placement.span(self) -> Vec2<F64> {
 
 // The same, for the part that shows.
 pub fn Placement.shown(self) -> Vec2<F64> { @span().min(vec2(1.0, 1.0)) }
+
+// Turns a place in the picture, from its lower left, into one on the photo, from its top left. Both
+// are in parts of the width and height. It's none if that's off the photo.
+pub fn Placement.locate(self, place: Vec2<F64>) -> Vec2<F64>? {
+  on_photo = vec2(0.5, 0.5) + vec2(place.x - 0.5, 0.5 - place.y) / @span()
+  if 0.0 <= on_photo.x <= 1.0 and 0.0 <= on_photo.y <= 1.0 { on_photo } else { none }
+}

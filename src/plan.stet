@@ -1,8 +1,9 @@
 // Works out everything that the report and the pictures are drawn from.
 import ./blend { Blend }
 import ./grid { Grid }
-import ./hall { Hall }
+import ./hall { Hall, Pixels }
 import ./picture { Picture, is_fully_lit }
+import ./placement { Crop, Placement }
 import ./room { Room }
 import ./shadows { Disc }
 import ./square { Square }
@@ -103,4 +104,9 @@ pub fn Plan.new(hall: Hall) -> Plan {
   blended = Blend(room, chosen)
   proof blend.dimmest_is_lit(room, chosen, hall.least_lux, blended.brightness.lux)
   Plan { blend: blended, room, picture: chosen }
+}
+
+// Where a photo of this size goes. The report and the frames both go by this.
+pub fn Plan.place(self, photo: Pixels, crop: Crop) -> Placement {
+  Placement(photo, @picture.grid.proportions, crop)
 }

@@ -1,7 +1,7 @@
 // Checks the finished pictures against a plain model of the hall, by throwing each pixel's lumens
 // at the wall and adding up what arrives.
 import vectors { Vec2, vec2 }
-import ./hall { Pixels, Projector, WallPoint }
+import ./hall { Projector, WallPoint }
 import ./halls { Shape }
 import ./mask
 import ./model { Model }
