@@ -1,30 +1,46 @@
-// projectors HALL FOLDER
+// projectors [--crop PERCENT] HALL FOLDER [PHOTO...]
 import cli
 import io
 import system
+import ./frame
 import ./grid
 import ./hall
 import ./image { Image }
 import ./mask
 import ./pattern
+import ./photo { Photo }
 import ./picture
+import ./placement { Crop }
 import ./plan { Plan }
 import ./preview
 import ./report
+import ./show { Slide }
 
 // Fits one even picture to a wall that several projectors light.
 data Options {
   hall: cli.File,    // a JSON file that describes the wall, the pillars and the projectors
   folder: cli.File,  // where to save the pictures
+  photos: Photos,    // PPM files to make frames of, in the order of the show
+  crop: Crop = 0,    // how much of a photo's area may be cut off, so that it's shown larger
 }
 
-Options is cli.Cli { hall as "HALL", folder as "FOLDER" }
+type Photos = List<cli.File> where it.size <= 999, "there may be at most 999 photos"
+
+Options is cli.Cli {
+  hall as "HALL", folder as "FOLDER", photos as "PHOTO", crop as "--crop PERCENT"
+}
 
 // Each case holds the message for the user.
 type Failure = no_picture(Text) | bad_input(Text) | write_failed(Text)
 
 fn run(options: Options) {
   described = hall.parse(io.read(options.hall.path())) catch e { fail Failure.bad_input("{e}") }
+
+  // A whole show wouldn't fit in memory, so each photo is read again when its turn comes.
+  for file in options.photos {
+    _ = read_photo(file) catch e { fail Failure.bad_input("{e}") }
+  }
+
   plan = Plan(described) catch e {
     match e {
       picture.NothingFits(reason) => fail Failure.no_picture("{reason}")
@@ -33,13 +49,27 @@ fn run(options: Options) {
   }
 
   save_pictures(options, described, plan) catch e { fail Failure.write_failed("{e}") }
-  text = report.describe(plan, described.least_lux)
-  io.write_stdout(text) catch e { fail Failure.write_failed("{e}") }
+  slides = save_show(options, plan) catch e { fail Failure.write_failed("{e}") }
+
+  // A photo's name is printed as it was given, even if that isn't UTF-8.
+  text = report.describe(plan, described.least_lux, slides)
+  io.write_stdout(system.raw_name_bytes(text)) catch e { fail Failure.write_failed("{e}") }
+}
+
+data BadPhoto { name: Text, flaw: photo.Flaw }
+
+BadPhoto is Shown {
+  fn text(self) -> Text { "the photo {@name} {@flaw.message}" }
+}
+
+fn read_photo(file: cli.File) -> Photo {
+  bytes = io.read(file.path())
+  photo.parse(bytes) catch flaw { fail BadPhoto { name: file.text(), flaw } }
 }
 
 fn save_pictures(options: Options, described: hall.Hall, plan: Plan) {
   // A file holds what its name says, and the preview is made from the same grids and masks.
-  claim before save(_, name, image) {
+  claim before save(_, _, name, image) {
     name == "preview.ppm" or any at, projector in plan.room.projectors {
       (name == "{projector.name}-grid.ppm" and image == pattern.draw(plan, at))
         or (name == "{projector.name}-mask.ppm" and image == mask.draw(plan, at))
@@ -52,28 +82,58 @@ fn save_pictures(options: Options, described: hall.Hall, plan: Plan) {
     }
   }
 
-  io.make_folders(options.folder.path())
+  folder = options.folder.path()
+  io.make_folders(folder)
   grids = List.filled_by(plan.room.projectors.size, at => pattern.draw(plan, at))
   masks = List.filled_by(plan.room.projectors.size, at => mask.draw(plan, at))
   for at, projector in plan.room.projectors {
-    save(options, "{projector.name}-grid.ppm", grids[at])
-    save(options, "{projector.name}-mask.ppm", masks[at])
+    save(options, folder, "{projector.name}-grid.ppm", grids[at])
+    save(options, folder, "{projector.name}-mask.ppm", masks[at])
   }
 
-  save(options, "preview.ppm", preview.draw(described, plan, grids, masks))
+  save(options, folder, "preview.ppm", preview.draw(described, plan, grids, masks))
 }
 
-fn save(options: Options, name: Str, image: Image) {
+fn save_show(options: Options, plan: Plan) -> List<Slide> {
+  if options.photos.is_empty() { return [] }
+
+  for projector in plan.room.projectors { io.make_folders(frames_folder(options, projector.name)) }
+
+  var slides = List<Slide>()
+  for at, file in options.photos {
+    shown = read_photo(file)
+    save_slide(options, plan, at + 1, shown)
+    slides.push(Slide { name: file.text(), placement: plan.place(shown.pixels, options.crop) })
+  }
+
+  slides
+}
+
+fn save_slide(options: Options, plan: Plan, number: Int, shown: Photo) {
+  frames =
+    List.filled_by(plan.room.projectors.size, at => frame.draw(plan, at, shown, options.crop))
+  for at, projector in plan.room.projectors {
+    save(options, frames_folder(options, projector.name), "{show.label(number)}.ppm", frames[at])
+  }
+}
+
+fn frames_folder(options: Options, projector: Str) -> Path { "{options.folder.path()}/{projector}" }
+
+fn save(options: Options, folder: Path, name: Str, image: Image) {
   claim before io.save(path, bytes, _) {
     bytes == image.ppm() and io.is_same_file(path, _) returned false
   }
 
   claim if succeeds { io.save returned _ }
 
-  path: Path = "{options.folder.path()}/{name}"
+  path: Path = "{folder}/{name}"
 
-  // The hall's description is the one thing here that can't be made again.
+  // The hall's description and the photos are the only things here that can't be made again.
   if io.is_same_file(path, options.hall.path()) { fail io.error(path, :exists) }
+  for file in options.photos {
+    if io.is_same_file(path, file.path()) { fail io.error(path, :exists) }
+  }
+
   io.save(path, image.ppm())
 }
 

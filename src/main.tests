@@ -333,3 +333,149 @@ test "it exits with 3 if any one file can't be written" with scenarios {
     }
   })
 }
+
+const alps = "P3\n3 2\n255\n0 0 127  127 0 127  255 0 127\n0 255 127  127 255 127  255 255 127\n"
+const tower = "P3\n2 3\n255\n0 0 127  255 0 127\n0 127 127  255 127 127\n0 255 127  255 255 127\n"
+const lake = "P6\n# the first pixel is 10, 32, 35\n2 1\n127\n\n #~~~"
+
+fn square_hall(least_lux: hall.Lux = 0.0) -> hall.Hall {
+  near_wall([wide_angle("a", 0.05, 1200.0)], least_lux)
+}
+
+const square_report = """
+  Picture:    2.90 m wide and 2.90 m high (1:1)
+  Left edge:  3.50 m along the wall, which is 10.00 m long
+  Lower edge: 0.60 m above the floor
+  Brightness: 100.0 lux, limited by a
+    a gives 100% of the light
+  """
+
+test "each photo gets a line in the report, in the order given" with scenarios {
+  set_time_limit(120s)
+  coast = "P3\n6 1\n255\n0 0 127  51 0 127  102 0 127  153 0 127  204 0 127  255 0 127\n"
+  expected = """
+    Picture:    8.90 m wide and 2.97 m high (3:1)
+    Left edge:  1.34 m along the wall, which is 10.59 m long
+    Lower edge: 0.78 m above the floor
+    Brightness: 117.2 lux, limited by right
+      left gives 14% of the light
+      middle gives 46% of the light
+      right gives 39% of the light
+    Photo 001:  4.45 m wide and 2.97 m high, 0% cut off, from alps.ppm
+    Photo 002:  1.98 m wide and 2.97 m high, 0% cut off, from tower.ppm
+    Photo 003:  8.90 m wide and 1.48 m high, 0% cut off, from coast.ppm
+    Photo 004:  4.45 m wide and 2.97 m high, 0% cut off, from alps.ppm
+
+    """
+
+  with_hall(hall.parse(halls.example_source), () => {
+    write_file("alps.ppm", alps)
+    write_file("tower.ppm", tower)
+    write_file("coast.ppm", coast)
+    expect run_command("hall.json out alps.ppm tower.ppm coast.ppm alps.ppm")
+      == CommandResult { stdout: expected }
+  })
+}
+
+test "--crop enlarges a photo until it covers the picture, or has lost that much" with scenarios {
+  scanned = """
+    P3
+    # scanned
+    2 3
+    65535
+    0 0 32767  65535 0 32767
+    0 32767 32767  65535 32767 32767
+    0 65535 32767  65535 65535 32767
+
+    """
+
+  expected = """
+    {square_report}
+    Photo 001:  2.90 m wide and 2.42 m high, 40% cut off, from trip/lake.ppm
+    Photo 002:  2.90 m wide and 2.90 m high, 33% cut off, from trip/tower.ppm
+    Photo 003:  2.90 m wide and 2.90 m high, 0% cut off, from trip/dot.ppm
+
+    """
+
+  with_hall(square_hall(), () => {
+    write_file("trip/lake.ppm", lake)
+    write_file("trip/tower.ppm", scanned)
+    write_file("trip/dot.ppm", "P3 1 1 1 1 1 1")
+    expect run_command("--crop 40 hall.json out trip/lake.ppm trip/tower.ppm trip/dot.ppm")
+      == CommandResult { stdout: expected }
+    expect saved("a/003") == saved("a-mask")
+  })
+}
+
+test "each projector's folder gets its own frame of each photo" with scenarios {
+  var described = two_projectors()
+  described.projectors.push(straight("stray", 20.0))
+  plan = Plan(described)
+  with_hall(described, () => {
+    write_file("alps.ppm", alps)
+    write_file("tower.ppm", tower)
+    expect run_command("--crop 30 hall.json out alps.ppm tower.ppm").exit_code == 0
+    for (label, source) in [("001", alps), ("002", tower)] {
+      frames = List.filled_by(3, at => frame.draw(plan, at, photo.parse(source), 30))
+      for at, name in ["a", "b", "stray"] { expect saved("{name}/{label}") == frames[at].ppm() }
+    }
+  })
+}
+
+test "a bad photo gives exit 2 even if no picture fits, and nothing is saved" with scenarios {
+  with_hall(square_hall(least_lux: each(0.0, 100.1)), () => {
+    write_file("good.ppm", alps)
+    write_file("short.ppm", "P6\n2 2\n255\nabcdefghijk")
+    write_file("bright.ppm", "P3\n1 1\n255\n0 256 0\n")
+    expect run_command("hall.json out good.ppm short.ppm")
+      == refusal(2, "the photo short.ppm is cut short")
+    expect run_command("hall.json out bright.ppm")
+      == refusal(2, "the photo bright.ppm has a value above its largest")
+    expect run_command("hall.json out good.ppm gone.ppm")
+      == refusal(2, `"gone.ppm": no such file or folder`)
+    for name in ["a-grid", "a-mask", "preview", "a/001"] {
+      expect read_file_bytes("out/{name}.ppm") is none
+    }
+  })
+}
+
+test "it exits with 2 unless --crop is a whole number from 0 to 100" with scenarios {
+  with_hall(square_hall(), () => {
+    write_file("alps.ppm", alps)
+    for crop in ["101", "-1", "5.5", "1e1", "0x10", "1_0", "40%", "some"] {
+      result = run_command("--crop {crop} hall.json out alps.ppm")
+      expect result.exit_code == 2 and result.stdout == "" and result.stderr.contains("crop")
+    }
+  })
+}
+
+test "it takes up to 999 photos" with scenarios {
+  with_hall(square_hall(least_lux: 100.1), () => {
+    write_file("p", alps)
+    expect run_command("hall.json out" + " p".repeat(999)).exit_code == 1
+    result = run_command("hall.json out" + " p".repeat(1000))
+    expect result.exit_code == 2 and result.stderr.contains("at most 999 photos")
+  })
+}
+
+test "it exits with 3 and never saves over a photo" with scenarios {
+  name = each("a/001", "a/002", "a-grid", "a-mask", "preview")
+  with_hall(square_hall(), () => {
+    write_file("alps.ppm", alps)
+    write_file("out/{name}.ppm", tower)
+    result = run_command("hall.json out alps.ppm out/{name}.ppm")
+    expect result.exit_code == 3 and result.stdout == "" and result.stderr.contains("{name}.ppm")
+    expect read_file("out/{name}.ppm") == tower
+  })
+}
+
+test "a frame is never saved over the hall, or where a file is in its folder's way" with scenarios {
+  source = json.encode(square_hall())
+  name = each("out/a/001.ppm", "out/a")
+  with_hall(square_hall(), () => {
+    write_file("alps.ppm", alps)
+    write_file(name, source)
+    expect run_command("{name} out alps.ppm").exit_code == 3
+    expect read_file(name) == source
+  })
+}

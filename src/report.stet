@@ -3,11 +3,12 @@ import ./hall { Lux }
 import ./plan { Plan }
 import ./seams
 import ./shares
+import ./show { Slide }
 
 // A picture that's printed with fewer lux than this is warned of, unless the hall has a least_lux.
 const dim_lux = 10.0
 
-pub fn describe(plan: Plan, least_lux: Lux) -> Text {
+pub fn describe(plan: Plan, least_lux: Lux, slides: [Slide] = []) -> Text {
   claim result.contains(
     "limited by {plan.room.projectors[plan.blend.brightness.limited_by].name}\n"
   )
@@ -28,6 +29,8 @@ pub fn describe(plan: Plan, least_lux: Lux) -> Text {
     text.add("  {projector.name} {contribution(plan, at)}\n")
   }
 
+  for at, slide in slides { text.add(slide_line(plan, at + 1, slide)) }
+
   for seam in seams.find(plan.room, plan.picture) {
     text.add("""
       Warning: a thin shadow falls or projectors only just meet {seam.from.to_fixed(2)} to {seam.to.to_fixed(2)} m along the wall, so a dark line may show.
@@ -43,6 +46,13 @@ pub fn describe(plan: Plan, least_lux: Lux) -> Text {
   }
 
   text
+}
+
+fn slide_line(plan: Plan, number: Int, slide: Slide) -> Text {
+  shown = plan.picture.size() * slide.placement.shown()
+  size = "{shown.x.to_fixed(2)} m wide and {shown.y.to_fixed(2)} m high"
+  cut_off = "{slide.placement.percent_cut_off()}% cut off"
+  "Photo {show.label(number)}:  {size}, {cut_off}, from {slide.name}\n"
 }
 
 // To a tenth of a lux. Rounding up would promise light that the projectors don't have.
