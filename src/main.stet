@@ -49,7 +49,7 @@ fn run(options: Options) {
   }
 
   save_pictures(options, described, plan) catch e { fail Failure.write_failed("{e}") }
-  slides = save_show(options, plan) catch e { fail Failure.write_failed("{e}") }
+  slides = save_show(options, described, plan) catch e { fail Failure.write_failed("{e}") }
 
   // A photo's name is printed as it was given, even if that isn't UTF-8.
   text = report.describe(plan, described.least_lux, slides)
@@ -94,7 +94,7 @@ fn save_pictures(options: Options, described: hall.Hall, plan: Plan) {
   save(options, folder, "preview.ppm", preview.draw(described, plan, grids, masks))
 }
 
-fn save_show(options: Options, plan: Plan) -> List<Slide> {
+fn save_show(options: Options, described: hall.Hall, plan: Plan) -> List<Slide> {
   if options.photos.is_empty() { return [] }
 
   for projector in plan.room.projectors { io.make_folders(frames_folder(options, projector.name)) }
@@ -102,19 +102,22 @@ fn save_show(options: Options, plan: Plan) -> List<Slide> {
   var slides = List<Slide>()
   for at, file in options.photos {
     shown = read_photo(file)
-    save_slide(options, plan, at + 1, shown)
+    save_slide(options, described, plan, at + 1, shown)
     slides.push(Slide { name: file.text(), placement: plan.place(shown.pixels, options.crop) })
   }
 
   slides
 }
 
-fn save_slide(options: Options, plan: Plan, number: Int, shown: Photo) {
+fn save_slide(options: Options, described: hall.Hall, plan: Plan, number: Int, shown: Photo) {
   frames =
     List.filled_by(plan.room.projectors.size, at => frame.draw(plan, at, shown, options.crop))
   for at, projector in plan.room.projectors {
     save(options, frames_folder(options, projector.name), "{show.label(number)}.ppm", frames[at])
   }
+
+  seen = preview.of_frames(described, plan, frames)
+  save(options, options.folder.path(), "preview-{show.label(number)}.ppm", seen)
 }
 
 fn frames_folder(options: Options, projector: Str) -> Path { "{options.folder.path()}/{projector}" }

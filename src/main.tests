@@ -407,7 +407,8 @@ test "--crop enlarges a photo until it covers the picture, or has lost that much
   })
 }
 
-test "each projector's folder gets its own frame of each photo" with scenarios {
+test "each projector's folder gets its own frame of each photo, and the preview is of those"
+    with scenarios {
   var described = two_projectors()
   described.projectors.push(straight("stray", 20.0))
   plan = Plan(described)
@@ -418,6 +419,7 @@ test "each projector's folder gets its own frame of each photo" with scenarios {
     for (label, source) in [("001", alps), ("002", tower)] {
       frames = List.filled_by(3, at => frame.draw(plan, at, photo.parse(source), 30))
       for at, name in ["a", "b", "stray"] { expect saved("{name}/{label}") == frames[at].ppm() }
+      expect saved("preview-{label}") == preview.of_frames(described, plan, frames).ppm()
     }
   })
 }
@@ -433,7 +435,7 @@ test "a bad photo gives exit 2 even if no picture fits, and nothing is saved" wi
       == refusal(2, "the photo bright.ppm has a value above its largest")
     expect run_command("hall.json out good.ppm gone.ppm")
       == refusal(2, `"gone.ppm": no such file or folder`)
-    for name in ["a-grid", "a-mask", "preview", "a/001"] {
+    for name in ["a-grid", "a-mask", "preview", "a/001", "preview-001"] {
       expect read_file_bytes("out/{name}.ppm") is none
     }
   })
@@ -459,7 +461,8 @@ test "it takes up to 999 photos" with scenarios {
 }
 
 test "it exits with 3 and never saves over a photo" with scenarios {
-  name = each("a/001", "a/002", "a-grid", "a-mask", "preview")
+  set_time_limit(120s)
+  name = each("a/001", "a/002", "a-grid", "a-mask", "preview", "preview-001")
   with_hall(square_hall(), () => {
     write_file("alps.ppm", alps)
     write_file("out/{name}.ppm", tower)

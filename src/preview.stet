@@ -1,5 +1,6 @@
 // The audience preview. Its upper half shows all the alignment grids at once, and its lower half a
-// travel picture through the masks. Both are made by throwing the very images that are saved.
+// travel picture through the masks. Both are made by throwing the very images that are saved. So
+// is each photo's preview, which is the size of one half.
 import vectors { Vec2, vec2 }
 import ./hall { Hall, Pixels }
 import ./image { Color, Image, gray }
@@ -30,6 +31,15 @@ pub fn draw(hall: Hall, plan: Plan, grids: [Image], masks: [Image]) -> Image {
       })
     }
   })
+}
+
+// `frames` has an image for each projector.
+pub fn of_frames(hall: Hall, plan: Plan, frames: [Image]) -> Image {
+  view = View(hall, plan, half)
+  Image.painted(
+    half,
+    pixel => photograph(view, plan, pixel, point => frame_light(plan, frames, point)),
+  )
 }
 
 fn photograph(
@@ -71,4 +81,16 @@ fn masked_lux(plan: Plan, masks: [Image], point: WallPoint) -> F64 {
   }
 
   lux
+}
+
+// The light on a point when each projector shows its frame, as a part of the picture's brightness.
+fn frame_light(plan: Plan, frames: [Image], point: WallPoint) -> Color {
+  var lux = gray(0.0)
+  for at, projector in plan.room.projectors {
+    pixel = plan.room.pixel_lighting(projector, point) else continue
+    power = frames[at].color_at(pixel).map(level => level.pow(projector.gamma))
+    lux += power * projector.lux_on(point)
+  }
+
+  lux / plan.blend.brightness.lux
 }
