@@ -14,7 +14,7 @@ import ./placement { Crop }
 import ./plan { Plan }
 import ./preview
 import ./report
-import ./show { Slide }
+import ./show { Show, Slide }
 
 // Fits one even picture to a wall that several projectors light.
 data Options {
@@ -49,10 +49,10 @@ fn run(options: Options) {
   }
 
   save_pictures(options, described, plan) catch e { fail Failure.write_failed("{e}") }
-  slides = save_show(options, described, plan) catch e { fail Failure.write_failed("{e}") }
+  saved = save_show(options, described, plan) catch e { fail Failure.write_failed("{e}") }
 
   // A photo's name is printed as it was given, even if that isn't UTF-8.
-  text = report.describe(plan, described.least_lux, slides)
+  text = report.describe(plan, described.least_lux, saved)
   io.write_stdout(system.raw_name_bytes(text)) catch e { fail Failure.write_failed("{e}") }
 }
 
@@ -94,8 +94,8 @@ fn save_pictures(options: Options, described: hall.Hall, plan: Plan) {
   save(options, folder, "preview.ppm", preview.draw(described, plan, grids, masks))
 }
 
-fn save_show(options: Options, described: hall.Hall, plan: Plan) -> List<Slide> {
-  if options.photos.is_empty() { return [] }
+fn save_show(options: Options, described: hall.Hall, plan: Plan) -> Show {
+  if options.photos.is_empty() { return Show {} }
 
   for projector in plan.room.projectors { io.make_folders(frames_folder(options, projector.name)) }
 
@@ -106,7 +106,13 @@ fn save_show(options: Options, described: hall.Hall, plan: Plan) -> List<Slide> 
     slides.push(Slide { name: file.text(), placement: plan.place(shown.pixels, options.crop) })
   }
 
-  slides
+  has_leftovers = plan.room.projectors.any(projector => {
+    io.list(frames_folder(options, projector.name)).any(entry => {
+      entry.stat.kind is not :folder and show.is_frame_after(entry.name, slides.size)
+    })
+  })
+
+  Show { slides, has_leftovers }
 }
 
 fn save_slide(options: Options, described: hall.Hall, plan: Plan, number: Int, shown: Photo) {

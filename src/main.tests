@@ -482,3 +482,70 @@ test "a frame is never saved over the hall, or where a file is in its folder's w
     expect read_file(name) == source
   })
 }
+
+fn leftover_warning(last: Str) -> Text {
+  "Warning: frames after {last} are left from an earlier show, so delete them."
+}
+
+test "a shorter show leaves the frames past its end alone, and warns of them" with scenarios {
+  var market = "P3\n8 7\n9\n"
+  for green in [0, 1, 3, 4, 6, 7, 9] {
+    market.add([0, 1, 2, 3, 5, 6, 7, 9].map(red => "{red} {green} 4").join("  ") + "\n")
+  }
+
+  expected = """
+    {square_report}
+    Photo 001:  2.90 m wide and 2.90 m high, 13% cut off, from market.ppm
+    Photo 002:  2.90 m wide and 2.90 m high, 50% cut off, from trip/lake.ppm
+    {leftover_warning("002")}
+
+    """
+
+  with_hall(square_hall(), () => {
+    write_file("market.ppm", market)
+    write_file("trip/lake.ppm", lake)
+    expect run_command("hall.json out market.ppm market.ppm market.ppm").exit_code == 0
+    third = saved("a/003")
+    expect run_command("--crop 100 hall.json out market.ppm trip/lake.ppm")
+      == CommandResult { stdout: expected }
+    expect saved("a/003") == third
+
+    // With no photos, there's no show to be out of step with.
+    expect run_command("--crop 100 hall.json out") == CommandResult { stdout: "{square_report}\n" }
+  })
+}
+
+test "the warning of frames that are left comes before that of a dim picture" with scenarios {
+  expected = """
+    Picture:    7.02 m wide and 2.34 m high (3:1)
+    Left edge:  1.20 m along the wall, which is 9.42 m long
+    Lower edge: 0.82 m above the floor
+    Brightness: 1.4 lux, limited by a
+      a gives 100% of the light
+    Photo 001:  1.73 m wide and 2.34 m high, 10% cut off, from tower.ppm
+    {leftover_warning("001")}
+    {dim_warning}
+    """
+
+  with_hall(round_wall(), () => {
+    write_file("tower.ppm", tower)
+    write_file("out/a/007.ppm", "P3\n1 1\n255\n0 0 127\n")
+    expect run_command("--crop 10 hall.json out tower.ppm") == CommandResult { stdout: expected }
+  })
+}
+
+test "frames that are left count in any of these projectors' folders, and only there"
+    with scenarios {
+  projectors: hall.Projectors = [straight("a", -1.97), straight("b", 2.07)]
+  with_hall(hall.Hall { ..two_projectors(), projectors }, () => {
+    write_file("alps.ppm", alps)
+    for name in ["c/002.ppm", "a/001.ppm", "a/002.ppm/notes", "preview-002.ppm"] {
+      write_file("out/{name}", "")
+    }
+
+    expect run_command("hall.json out alps.ppm").stdout.contains("alps.ppm\nWarning: a thin shadow")
+    write_file("out/b/002.ppm", "")
+    expect run_command("hall.json out alps.ppm").stdout
+      .contains("alps.ppm\n{leftover_warning("001")}\nWarning: a thin shadow")
+  })
+}

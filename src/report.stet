@@ -3,12 +3,12 @@ import ./hall { Lux }
 import ./plan { Plan }
 import ./seams
 import ./shares
-import ./show { Slide }
+import ./show { Show, Slide }
 
 // A picture that's printed with fewer lux than this is warned of, unless the hall has a least_lux.
 const dim_lux = 10.0
 
-pub fn describe(plan: Plan, least_lux: Lux, slides: [Slide] = []) -> Text {
+pub fn describe(plan: Plan, least_lux: Lux, saved: Show = Show {}) -> Text {
   claim result.contains(
     "limited by {plan.room.projectors[plan.blend.brightness.limited_by].name}\n"
   )
@@ -29,7 +29,12 @@ pub fn describe(plan: Plan, least_lux: Lux, slides: [Slide] = []) -> Text {
     text.add("  {projector.name} {contribution(plan, at)}\n")
   }
 
-  for at, slide in slides { text.add(slide_line(plan, at + 1, slide)) }
+  for at, slide in saved.slides { text.add(slide_line(plan, at + 1, slide)) }
+
+  if saved.has_leftovers {
+    last = show.label(saved.slides.size)
+    text.add("Warning: frames after {last} are left from an earlier show, so delete them.\n")
+  }
 
   for seam in seams.find(plan.room, plan.picture) {
     text.add("""
