@@ -62,7 +62,8 @@ None.
 - Each file is replaced whole, but a run that fails may leave some old and some new, and exits with 3.
   Other files in the folder are left alone.
 - Every photo is checked before anything is saved, and read again when its turn comes, so that memory
-  doesn't grow with their number. One that has gone bad in between gives exit 3.
+  doesn't grow with their number. One that has gone bad in between gives exit 3, and a pipe is
+  refused with exit 2.
 - A photo with a value above its largest is invalid. So is one with anything after its last pixel but
   blanks, comments or another PPM image, which are ignored.
 - In each of red, green and blue, a photo asks for (value ÷ largest value)^2.2 of the picture's

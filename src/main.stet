@@ -63,6 +63,11 @@ BadPhoto is Shown {
 }
 
 fn read_photo(file: cli.File) -> Photo {
+  // A pipe would pass the check, and then be empty when it's read again.
+  if io.stat(file.path()) is some(found) and found.kind is not :file {
+    fail io.error(file.path(), :not_file)
+  }
+
   bytes = io.read(file.path())
   photo.parse(bytes) catch flaw { fail BadPhoto { name: file.text(), flaw } }
 }

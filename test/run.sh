@@ -30,6 +30,21 @@ diff -r pictures again
 expect_exit 2 "$PROGRAM" missing pictures
 expect_text err 'no such file or folder'
 
+# A white photo that covers the picture gives the masks.
+printf 'P3 1 1 1 1 1 1' > white.ppm
+expect_exit 0 "$PROGRAM" --crop 100 "$example" show white.ppm
+for name in left middle right; do cmp "show/$name/001.ppm" "pictures/$name-mask.ppm"; done
+
+# A photo isn't overwritten under another name either.
+ln -s show/right/001.ppm link.ppm
+expect_exit 3 "$PROGRAM" "$example" show link.ppm
+cmp link.ppm pictures/right-mask.ppm
+
+# A pipe can't be read twice, so it's refused before anything is saved.
+cat white.ppm | expect_exit 2 "$PROGRAM" "$example" piped /dev/stdin
+expect_text err /dev/stdin
+test ! -e piped
+
 # A report that can't be printed is a failure too.
 if [ -w /dev/full ]; then
   expect_exit 3 sh -c '"$0" "$1" pictures > /dev/full' "$PROGRAM" "$example"
