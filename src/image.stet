@@ -16,7 +16,7 @@ pub spec fn Image.byte_at(self, x: Int, y: Int, channel: Int) -> u8? {
 
 pub fn middle(x: Int, y: Int) -> Vec2<F64> { vec2(F64(x) + 0.5, F64(y) + 0.5) }
 
-fn to_byte(level: F64) -> u8 {
+pub fn to_byte(level: F64) -> u8 {
   claim if level == 0.0 { result == 0 }
 
   u8((level * 255.0).round().to_int_clamped(0, 255))

@@ -121,6 +121,21 @@ fn save_show(options: Options, described: hall.Hall, plan: Plan) -> Show {
 }
 
 fn save_slide(options: Options, described: hall.Hall, plan: Plan, number: Int, shown: Photo) {
+  // A projector's folder gets that projector's frame, and the preview is made from the same frames.
+  claim before save(_, folder, name, image) {
+    name == "preview-{show.label(number)}.ppm" or any at, projector in plan.room.projectors {
+      identical(folder, frames_folder(options, projector.name))
+        and name == "{show.label(number)}.ppm"
+        and image == frame.draw(plan, at, shown, options.crop)
+    }
+  }
+
+  claim before preview.of_frames(_, _, images) {
+    every at in 0..plan.room.projectors.size {
+      images[at] == frame.draw(plan, at, shown, options.crop)
+    }
+  }
+
   frames =
     List.filled_by(plan.room.projectors.size, at => frame.draw(plan, at, shown, options.crop))
   for at, projector in plan.room.projectors {
@@ -136,6 +151,11 @@ fn frames_folder(options: Options, projector: Str) -> Path { "{options.folder.pa
 fn save(options: Options, folder: Path, name: Str, image: Image) {
   claim before io.save(path, bytes, _) {
     bytes == image.ppm() and io.is_same_file(path, _) returned false
+  }
+
+  // A file is only saved once it's known not to be any of the photos.
+  claim before io.save(path, _, _) {
+    every file in options.photos { io.is_same_file(path, file.path()) returned false }
   }
 
   claim if succeeds { io.save returned _ }

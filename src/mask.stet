@@ -7,10 +7,27 @@ import ./room { WallPoint }
 
 const white = 255
 
+// The power of each signal.
+pub type Steps = List<F64> where it.size == white + 1, are_rising(it)
+
+// A part of the light that the mask lets through.
+pub type Light = F64 where 0.0 <= it <= 1.0
+
+fn are_rising(steps: [F64]) -> Bool {
+  every at, step in steps {
+    0.0 <= step <= 1.0 and every lower in 0..at { steps[lower] < step }
+  }
+}
+
 // Whether the ray through a place in the projector's image gets past the pillars, to the picture.
 pub spec fn lands_in_picture(plan: Plan, at: Int, pixel: Vec2<F64>) -> Bool {
   plan.room.follow(plan.room.projectors[at], pixel) is :wall(landing)
     and plan.picture.locate(plan.room, landing) is not none
+}
+
+// The mask's value for one pixel.
+pub spec fn level_at(plan: Plan, at: Int, pixel: Vec2<F64>) -> F64 {
+  level(power(plan, at, pixel), steps_for(plan.room.projectors[at].gamma), pixel)
 }
 
 pub fn draw(plan: Plan, at: Int) -> Image {
@@ -25,13 +42,20 @@ pub fn draw(plan: Plan, at: Int) -> Image {
     }
   }
 
+  claim every y in 0..result.pixels.height {
+    every x in 0..result.pixels.width {
+      every channel in 0..3 {
+        result.byte_at(x, y, channel) == image.to_byte(level_at(plan, at, image.middle(x, y)))
+      }
+    }
+  }
+
   projector = plan.room.projectors[at]
   steps = steps_for(projector.gamma)
   Image.painted(projector.lens.pixels, pixel => gray(level(power(plan, at, pixel), steps, pixel)))
 }
 
-// The power of each signal.
-pub fn steps_for(gamma: F64) -> List<F64> {
+pub fn steps_for(gamma: F64) -> Steps {
   List.filled_by(white + 1, signal => (F64(signal) / F64(white)).pow(gamma))
 }
 
@@ -42,19 +66,54 @@ pub fn level(wanted: F64, steps: [F64], pixel: Vec2<F64>) -> F64 {
   F64(dithered(wanted, steps, pixel)) / F64(white)
 }
 
+// The value for a pixel that has this power in the mask, and gives a part of that light.
+pub fn dimmed_level(light: Light, full: F64, steps: Steps, pixel: Vec2<F64>) -> F64 {
+  claim image.to_byte(result) <= image.to_byte(level(full, steps, pixel))
+
+  proof dims(light * full, full, steps, pixel)
+  level(light * full, steps, pixel)
+}
+
+// Asking a pixel for less never gives it a higher signal, since its place in the dither is the
+// same.
+proof fn dims(less: F64, wanted: F64, steps: Steps, pixel: Vec2<F64>) {
+  require not (less > 0.0) or less <= wanted
+  claim dithered(less, steps, pixel) <= dithered(wanted, steps, pixel)
+
+  (low, high) = (step_below(less, steps), step_below(wanted, steps))
+  if less > 0.0 {
+    prove if low > high { steps[high + 1] <= steps[low] }
+    prove low <= high
+    prove steps[low] < steps[low + 1]
+    prove part_of_step(less, steps[low], steps[low + 1])
+      <= part_of_step(wanted, steps[low], steps[low + 1])
+  }
+}
+
 // The signal for a pixel, given the power of each signal in `steps`. In a dim picture, one step can
 // be a tenth of the light, so taking the nearest would leave bands. Instead, neighboring pixels mix
 // the step below and the step above, so that together they have the power that's wanted.
 fn dithered(wanted: F64, steps: [F64], pixel: Vec2<F64>) -> Int {
   claim if wanted == 0.0 { result == 0 }
 
-  if wanted == 0.0 { return 0 }
-  below = steps[1..white].partition_point(step => step <= wanted)
-  part = (wanted - steps[below]) / (steps[below + 1] - steps[below])
+  if not (wanted > 0.0) { return 0 }
+  below = step_below(wanted, steps)
+  part = part_of_step(wanted, steps[below], steps[below + 1])
 
   // These are Roberts's R2 numbers, which spread evenly from 0 to 1 over any patch of pixels.
   turns = 0.754_877_666_2 * pixel.x + 0.569_840_291 * pixel.y
   if part > turns - turns.floor() { below + 1 } else { below }
+}
+
+fn part_of_step(wanted: F64, from: F64, to: F64) -> F64 { (wanted - from) / (to - from) }
+
+// The highest signal under white that has no more than the power that's wanted.
+fn step_below(wanted: F64, steps: [F64]) -> Int {
+  claim 0 <= result < white
+  claim result == 0 or steps[result] <= wanted
+  claim result == white - 1 or not (steps[result + 1] <= wanted)
+
+  steps[1..white].partition_point(step => step <= wanted)
 }
 
 // The part of its full light that one pixel should give.

@@ -29,14 +29,11 @@ pub fn describe(plan: Plan, least_lux: Lux, saved: Show = Show {}) -> Text {
     text.add("  {projector.name} {contribution(plan, at)}\n")
   }
 
-  for at, slide in saved.slides { text.add(slide_line(plan, at + 1, slide)) }
-
-  if saved.has_leftovers {
-    last = show.label(saved.slides.size)
-    text.add("Warning: frames after {last} are left from an earlier show, so delete them.\n")
-  }
+  text.add(show_lines(plan, saved))
 
   for seam in seams.find(plan.room, plan.picture) {
+    invariant text.contains("limited by {plan.room.projectors[brightness.limited_by].name}\n")
+
     text.add("""
       Warning: a thin shadow falls or projectors only just meet {seam.from.to_fixed(2)} to {seam.to.to_fixed(2)} m along the wall, so a dark line may show.
       Overlap them more, or lower sample_spacing.
@@ -48,6 +45,18 @@ pub fn describe(plan: Plan, least_lux: Lux, saved: Show = Show {}) -> Text {
     text.add(
       "Warning: the picture is very dim. Set least_lux for a smaller, brighter one, or add light.\n"
     )
+  }
+
+  text
+}
+
+fn show_lines(plan: Plan, saved: Show) -> Text {
+  var text = ""
+  for at, slide in saved.slides { text.add(slide_line(plan, at + 1, slide)) }
+
+  if saved.has_leftovers {
+    last = show.label(saved.slides.size)
+    text.add("Warning: frames after {last} are left from an earlier show, so delete them.\n")
   }
 
   text
