@@ -42,6 +42,7 @@ pub fn draw(plan: Plan, at: Int) -> Image {
     }
   }
 
+  // The frames' proof compares their bytes with these.
   claim every y in 0..result.pixels.height {
     every x in 0..result.pixels.width {
       every channel in 0..3 {

@@ -46,12 +46,11 @@ pub fn Placement.new(pixels: Pixels, picture: Proportions, crop: Crop) -> Placem
     picture: Extent { width: picture.wide * scale.pixels, height: picture.high * scale.pixels },
   }
 
-  prove (100 - crop) * placed.photo.width <= 100 * placed.picture.width
-  prove (100 - crop) * placed.photo.height <= 100 * placed.picture.height
   proof keeps_area(placed, crop)
   placed
 }
 
+// If only one side overhangs, the photo keeps as much of its area as it does of that side.
 proof fn keeps_area(placed: Placement, crop: Crop) {
   require placed.photo.width <= placed.picture.width or placed.photo.height <= placed.picture.height
   require (100 - crop) * placed.photo.width <= 100 * placed.picture.width
