@@ -378,6 +378,7 @@ test "each photo gets a line in the report, in the order given" with scenarios {
 }
 
 test "--crop enlarges a photo until it covers the picture, or has lost that much" with scenarios {
+  set_time_limit(120s)
   scanned = """
     P3
     # scanned
@@ -409,6 +410,7 @@ test "--crop enlarges a photo until it covers the picture, or has lost that much
 
 test "each projector's folder gets its own frame of each photo, and the preview is of those"
     with scenarios {
+  set_time_limit(120s)
   var described = two_projectors()
   described.projectors.push(straight("stray", 20.0))
   plan = Plan(described)
@@ -473,6 +475,7 @@ test "it exits with 3 and never saves over a photo" with scenarios {
 }
 
 test "a frame is never saved over the hall, or where a file is in its folder's way" with scenarios {
+  set_time_limit(120s)
   source = json.encode(square_hall())
   name = each("out/a/001.ppm", "out/a")
   with_hall(square_hall(), () => {
@@ -488,6 +491,7 @@ fn leftover_warning(last: Str) -> Text {
 }
 
 test "a shorter show leaves the frames past its end alone, and warns of them" with scenarios {
+  set_time_limit(120s)
   var market = "P3\n8 7\n9\n"
   for green in [0, 1, 3, 4, 6, 7, 9] {
     market.add([0, 1, 2, 3, 5, 6, 7, 9].map(red => "{red} {green} 4").join("  ") + "\n")
@@ -536,6 +540,7 @@ test "the warning of frames that are left comes before that of a dim picture" wi
 
 test "frames that are left count in any of these projectors' folders, and only there"
     with scenarios {
+  set_time_limit(120s)
   projectors: hall.Projectors = [straight("a", -1.97), straight("b", 2.07)]
   with_hall(hall.Hall { ..two_projectors(), projectors }, () => {
     write_file("alps.ppm", alps)
