@@ -74,6 +74,8 @@ None.
 - An all-white photo that covers the picture gives the masks, byte for byte.
 - A photo's line in the report gives the size of the part that shows, and the nearest whole percentage
   that's cut off, with halves rounded up.
+- Links inside FOLDER aren't followed out of it, so a photo that's named by one gives exit 2, and a
+  projector's folder that is one gives exit 3.
 - A frame left from an earlier show is a file in a projector's folder that's named with three digits
   and `.ppm`, past the last photo's number. It's left alone, and is the report's first warning. Old
   previews aren't warned of, and nor is anything in a run with no photos.
