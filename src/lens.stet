@@ -1,6 +1,5 @@
 // An ideal lens, which turns pixels into rays and points back into pixels. A pixel's place is
 // measured from the image's top left corner, so the first pixel's middle is at (0.5, 0.5).
-import arrays
 import vectors { Vec2, Vec3, vec2, vec3 }
 import ./hall { Aim, Pixels }
 
@@ -66,11 +65,13 @@ pub fn Lens.pixel_area(self, point: Vec3<F64>, normal: Vec2<F64>) -> F64 {
 // Where a pixel lands on such a surface, the two sides of the patch that it covers. Each is in
 // meters to the right along the surface, and up it.
 pub fn Lens.pixel_sides(self, point: Vec3<F64>, normal: Vec2<F64>) -> [Vec2<F64>; 2] {
+  [@pixel_side(point, normal, @right), @pixel_side(point, normal, @down)]
+}
+
+// A step of one pixel across the beam is followed along the ray, back to the surface.
+fn Lens.pixel_side(self, point: Vec3<F64>, normal: Vec2<F64>, direction: Vec3<F64>) -> Vec2<F64> {
   path = point - @position
-  arrays.map([@right, @down], direction => {
-    // A step across the beam is followed along the ray, back to the surface.
-    step = direction * (path.dot(@forward) / @focal_length)
-    side = step - path * (step.xy().dot(normal) / path.xy().dot(normal))
-    vec2(normal.cross(side.xy()), side.z)
-  })
+  step = direction * (path.dot(@forward) / @focal_length)
+  side = step - path * (step.xy().dot(normal) / path.xy().dot(normal))
+  vec2(normal.cross(side.xy()), side.z)
 }
