@@ -150,7 +150,7 @@ fn frames_folder(options: Options, projector: Str) -> Path { "{options.folder.pa
 
 fn save(options: Options, folder: Path, name: Str, image: Image) {
   claim before io.save(path, bytes, _) {
-    bytes == image.ppm() and io.is_same_file(path, _) returned false
+    bytes == image.ppm() and io.is_same_file(path, options.hall.path()) returned false
   }
 
   // A file is only saved once it's known not to be any of the photos.
