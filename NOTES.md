@@ -1,7 +1,10 @@
 # Notes
 
 ## Open questions
-None.
+- What should happen to a projector that's under `least_percent`, when the others can't take over its
+  share? It may be the only one that reaches an edge of the picture or a pillar's shadow, or the rest
+  may fall short of `least_lux`. Switching it off would break rules 1, 4 or 8, so for now it stays on,
+  with its usual line. The other way would be to switch it off and settle for a smaller picture.
 
 ## Rules that must always hold
 1. At every sampled point in the picture, the projectors' whole-number shares add up to the same
@@ -23,6 +26,9 @@ None.
     photo.
 11. A photo is never stretched, and never loses more than `--crop` allows.
 12. Neither a photo nor the hall's file is ever overwritten.
+13. A projector that's reported as switched off has nothing but black in its files, so pulling its
+    plug changes nothing on the wall. In the rules above, its light reaches nothing.
+14. A projector that would give `least_percent` or more is never switched off.
 
 ## Other rules
 - `least_lux` is a number from 0 to 1,000,000, and 0 if it's left out. Anything else is refused with
@@ -32,6 +38,18 @@ None.
 - If no picture fits and `least_lux` is above 0, the message also suggests lowering it.
 - If `least_lux` is 0 and the printed brightness is under 10.0 lux, the report's last line warns that
   the picture is very dim.
+- `least_percent` is a whole number from 0 to 20, and 0 if it's left out. Anything else is refused
+  with exit 2, and the message names the field.
+- A projector is switched off if, with every projector on, its line would print a percentage under
+  `least_percent`, and the picture stays fully lit without it. They're judged once. One that lights
+  none of the picture isn't switched off.
+- If only some of those can be spared, the lowest printed percentage goes first, and then the first
+  in the hall's list.
+- Switching off never moves or shrinks the picture. The brightness, the other lines, the warnings and
+  the previews are those of the projectors that stay on, so the picture may be dimmer, or get a dark
+  line between samples, which is warned of.
+- A projector that's switched off keeps its place in the report and in the order of the grids' colors,
+  and gets all its files.
 - Lit goes by samples. The report warns wherever no one projector lights all four corners of a cell
   with no shadow between them, and looks for shadows at every millimeter. A groove that's only dim
   gets no warning.
