@@ -26,7 +26,7 @@ pub fn draw(plan: Plan, at: Int) -> Image {
   Image.painted(projector.lens.pixels, pixel => {
     point = match plan.room.follow(projector, pixel) {
       :wall(point) => point
-      :pillar => return gray(0.0)
+      :pillar | :off => return gray(0.0)
       :lost => return tint * outside_glow
     }
 

@@ -43,3 +43,9 @@ test "a projector that misses the wall still glows, so that it can be aimed" {
   plan = Plan(flat([straight("a", 0.05), straight("stray", 20.0)]))
   expect draw(plan, 1).color_at(vec2(80.0, 60.0)).y.is_near(outside_glow, 0.01)
 }
+
+test "a projector that's switched off doesn't glow, on the wall or off it" {
+  plan = Plan(flat([straight("a", 0.05), straight("b", 4.05)]))
+  dark = draw(Plan { ..plan, room: plan.room.switched_off(1) }, 1)
+  expect dark == Image.painted(dark.pixels, _ => gray(0.0))
+}

@@ -6,13 +6,14 @@ import ./shadows { Disc, Point }
 import ./wall { Spot, Wall }
 
 pub data Room { wall: Wall, pillars: List<Disc>, projectors: List<Projector> }
-pub data Projector { name: Text, lens: Lens, lumens: F64, gamma: F64 }
+pub data Projector { name: Text, lens: Lens, lumens: F64, gamma: F64, is_on: Bool = true }
 
 // A point on the wall's face, `height` meters above the floor.
 pub data WallPoint { spot: Spot, height: F64 }
 
-// Where a pixel's light ends up. It's `lost` if it misses the front of the wall's usable band.
-pub type Landing = wall(WallPoint) | pillar | lost
+// Where a pixel's light ends up. It's `lost` if it misses the front of the wall's usable band, and
+// `off` if the projector is switched off.
+pub type Landing = wall(WallPoint) | pillar | lost | off
 
 pub fn Room.new(hall: Hall) -> Room {
   Room {
@@ -25,6 +26,12 @@ pub fn Room.new(hall: Hall) -> Room {
 fn Projector.new(entry: hall.Projector) -> Projector {
   lens = Lens(entry.position.point(), entry.aim, entry.pixels, entry.throw_ratio, entry.lens_shift)
   Projector { name: entry.name, lens, lumens: entry.lumens, gamma: entry.gamma }
+}
+
+// The projector keeps its place in the list, but its light gets nowhere.
+pub fn Room.switched_off(take self, at: Int) -> Room {
+  @projectors[at].is_on = false
+  self
 }
 
 pub fn WallPoint.position(self) -> Vec3<F64> { Vec3.of(@spot.place, @height) }
@@ -62,6 +69,7 @@ pub fn Room.has_clear_path(self, projector: Projector, spot: Spot) -> Bool {
 pub fn Room.pixel_lighting(self, projector: Projector, point: WallPoint) -> Vec2<F64>? {
   claim if @is_shadowed(projector, point.spot) { result is none }
 
+  if not projector.is_on { return none }
   pixel = try projector.lens.pixel_toward(point.position())
   if @has_clear_path(projector, point.spot) { pixel } else { none }
 }
@@ -70,6 +78,7 @@ pub fn Room.pixel_lighting(self, projector: Projector, point: WallPoint) -> Vec2
 pub fn Room.follow(self, projector: Projector, pixel: Vec2<F64>) -> Landing {
   claim if result is :wall(point) { not @is_shadowed(projector, point.spot) }
 
+  if not projector.is_on { return :off }
   ray = projector.lens.ray(pixel)
   hit = @wall.first_hit(projector.place(), ray.xy()) else return :lost
   if @is_shadowed(projector, hit.spot) { return :pillar }

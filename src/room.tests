@@ -53,3 +53,12 @@ test "where a pixel lands is lit by that pixel" {
 
   expect landed > 500
 }
+
+test "the light of a projector that's switched off gets nowhere, and the other's still does" {
+  room = Room(halls.flat([halls.straight("a", 0.0), halls.straight("b", 0.0)])).switched_off(0)
+  [off, on] = room.projectors else panic("both keep their places")
+  expect room.follow(off, vec2(80.0, 60.0)) is :off
+  expect room.follow(on, vec2(80.0, 60.0)) is :wall(_)
+  expect room.pixel_lighting(off, room.point(5.0, 2.0)) is none
+  expect room.pixel_lighting(on, room.point(5.0, 2.0)) is not none
+}
