@@ -156,6 +156,14 @@ pub fn Blend.new(room: Room, picture: Picture) -> Blend {
   Blend { shares, brightness }
 }
 
+// How much of the light a projector gives, to the nearest percent with halves rounded up. It's none
+// if the projector has no share at all.
+pub fn Blend.percent_from(self, projector: Int) -> Int? {
+  total = @shares.sum(column => column.sum(sample => sample[projector]))
+  whole = full * @shares.size * @shares.size
+  if total == 0 { none } else { (200 * total + whole) / (2 * whole) }
+}
+
 fn fade_of(room: Room, picture: Picture, projector: Projector) -> List<List<fade.Strength>> {
   side = picture.samples.side
   margins = parallel.filled_by(side, x => {

@@ -68,6 +68,17 @@ test "a weak projector at its limit isn't blamed, and the others still fade into
   expect every x in 36..40 { blend.shares[x][10][1] > blend.shares[x + 1][10][1] }
 }
 
+// The second projector's percentage, if it has this share at one of four samples.
+fn percent_for(share: Int) -> Int? {
+  shares: List<List<List<Int>>> = [[[full, 0], [full - share, share]], [[full, 0], [full, 0]]]
+  Blend { shares, brightness: Brightness { lux: 1.0, limited_by: 0 } }.percent_from(1)
+}
+
+test "a percentage is the nearest, with halves rounded up, and is none for no share at all" {
+  expect [0, 1, 19_999, 20_000, 179_999, 180_000, full].map(share => percent_for(share))
+    == [none, 0, 0, 1, 4, 5, 25]
+}
+
 type Exponent = Int where -1080 <= it <= 60
 
 test "projectors can take the full total between them, even when that needs all their light" (

@@ -2,7 +2,6 @@
 import ./hall { Lux }
 import ./plan { Plan }
 import ./seams
-import ./shares
 import ./show { Show, Slide }
 
 // A picture that's printed with fewer lux than this is warned of, unless the hall has a least_lux.
@@ -78,11 +77,7 @@ fn rounded_down(lux: F64) -> F64 {
 }
 
 fn contribution(plan: Plan, projector: Int) -> Text {
-  total = plan.blend.shares.sum(column => column.sum(sample => sample[projector]))
-  if total == 0 {
-    return "lights none of the picture, so check its position and aim"
-  }
-
-  percent = 100.0 * F64(total) / F64(shares.full * plan.picture.samples.side.pow(2))
-  "gives {percent.to_fixed(0)}% of the light"
+  percent = plan.blend.percent_from(projector)
+    else return "lights none of the picture, so check its position and aim"
+  "gives {percent}% of the light"
 }
