@@ -15,6 +15,7 @@ pub type ThrowRatio = F64 where 0.01 <= it <= 100.0, "must be from 0.01 to 100"
 pub type LensShift = F64 where -10.0 <= it <= 10.0, "must be from -10 to 10 image heights"
 pub type Gamma = F64 where 0.1 <= it <= 10.0, "must be from 0.1 to 10"
 pub type PixelCount = Int where 1 <= it <= 16_384
+pub type LeastPercent = Int where 0 <= it <= 20
 pub type RatioTerm = Int where 1 <= it <= 1_000_000
 
 // A projector's name becomes part of its files' names.
@@ -25,9 +26,10 @@ pub data Hall is Json {
   pillars: List<Pillar> = [],
   projectors: Projectors,
   picture: Proportions = Proportions { wide: 16, high: 9 },
-  sample_spacing: Length = 0.02,  // The longer side of a cell of the sampling grid.
-  least_lux: Lux = 0.0,           // The least light that counts as lighting a sample.
-  seat: Position?,                // Where the preview is seen from.
+  sample_spacing: Length = 0.02,    // The longer side of a cell of the sampling grid.
+  least_lux: Lux = 0.0,             // The least light that counts as lighting a sample.
+  least_percent: LeastPercent = 0,  // A projector that would give less is switched off.
+  seat: Position?,                  // Where the preview is seen from.
 }
 
 // An upright wall. Only the band from `bottom` to `top` may be used for the picture.

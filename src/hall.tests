@@ -10,7 +10,7 @@ test "the example is read, and what it leaves out gets a default" {
   hall = parse(example)
   expect hall.projectors.map(projector => projector.lumens) == [3000.0, 4200.0, 2400.0]
   expect hall.wall.points[1].bulge == 1.5
-  expect hall.sample_spacing == 0.02 and hall.least_lux == 0.0
+  expect hall.sample_spacing == 0.02 and hall.least_lux == 0.0 and hall.least_percent == 0
   expect hall.projectors[1].lens_shift == 0.0 and hall.projectors[1].gamma == 2.2
 }
 
@@ -37,6 +37,16 @@ test "least_lux is a number from 0 to a million" {
 
   for value in ["-0.001", "1000000.1", "1e999", `"30"`, "null", "true", "[30]"] {
     expect complaint(`"seat"`, "\"least_lux\": {value}, \"seat\"").contains("least_lux")
+  }
+}
+
+test "least_percent is a whole number from 0 to 20" {
+  for value in ["0", "1", "20"] {
+    expect complaint(`"seat"`, "\"least_percent\": {value}, \"seat\"") == "accepted"
+  }
+
+  for value in ["-1", "21", "2.5", "1e99", "99999999999999999999", `"5"`, "null", "true", "[5]"] {
+    expect complaint(`"seat"`, "\"least_percent\": {value}, \"seat\"").contains("least_percent")
   }
 }
 

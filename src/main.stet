@@ -52,7 +52,7 @@ fn run(options: Options) {
   saved = save_show(options, described, plan) catch e { fail Failure.write_failed("{e}") }
 
   // A photo's name is printed as it was given, even if that isn't UTF-8.
-  text = report.describe(plan, described.least_lux, saved)
+  text = report.describe(described, plan, saved)
   io.write_stdout(system.raw_name_bytes(text)) catch e { fail Failure.write_failed("{e}") }
 }
 

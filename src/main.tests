@@ -122,7 +122,7 @@ test "it warns of a very dim picture" with scenarios {
     """)
 }
 
-fn report_of(described: hall.Hall) -> Text { report.describe(Plan(described), described.least_lux) }
+fn report_of(described: hall.Hall) -> Text { report.describe(described, Plan(described)) }
 
 test "a picture is very dim if it's printed as under 10.0 lux, and least_lux is 0" {
   // The image covers 12 square meters, so the first falls short of 10 lux only by a rounding.
@@ -553,4 +553,118 @@ test "frames that are left count in any of these projectors' folders, and only t
     expect run_command("hall.json out alps.ppm").stdout
       .contains("alps.ppm\n{leftover_warning("001")}\nWarning: a thin shadow")
   })
+}
+
+fn sparing_hall(projectors: [hall.Projector], least_percent: hall.LeastPercent) -> hall.Hall {
+  hall.Hall { ..near_wall(projectors), least_percent }
+}
+
+// a lights all of the picture, and b just its right edge.
+fn with_sliver(least_percent: hall.LeastPercent) -> hall.Hall {
+  sparing_hall([wide_angle("a", 0.05, 1200.0), wide_angle("b", 3.15, 1200.0)], least_percent)
+}
+
+const square_place = """
+  Picture:    2.90 m wide and 2.90 m high (1:1)
+  Left edge:  3.50 m along the wall, which is 10.00 m long
+  Lower edge: 0.60 m above the floor
+  """
+
+test "a projector that would give under least_percent is switched off" with scenarios {
+  expect_report(with_sliver(5), """
+    {square_place}
+    Brightness: 100.0 lux, limited by a
+      a gives 100% of the light
+      b is switched off, since it would give under 5% of the light
+
+    """)
+}
+
+test "a projector that's printed as giving just least_percent stays on" with scenarios {
+  expect_report(with_sliver(each(0, 1)), """
+    {square_place}
+    Brightness: 100.0 lux, limited by a
+      a gives 99% of the light
+      b gives 1% of the light
+
+    """)
+}
+
+test "the lines of the projectors that stay on say what they give then" with scenarios {
+  projectors = [
+    wide_angle("c", -3.25, 1200.0),
+    wide_angle("a", 0.05, 1200.0),
+    wide_angle("d", 0.05, 400.0),
+    wide_angle("b", 3.15, 1200.0),
+  ]
+  expect_report(sparing_hall(projectors, 20), """
+    {square_place}
+    Brightness: 133.3 lux, limited by a
+      c is switched off, since it would give under 20% of the light
+      a gives 75% of the light
+      d gives 25% of the light
+      b is switched off, since it would give under 20% of the light
+
+    """)
+}
+
+test "a projector that lights none of the picture isn't switched off" with scenarios {
+  var described = with_sliver(2)
+  backward = hall.Projector { ..wide_angle("e", 0.0, 1200.0), aim: hall.Aim { turn: 180.0 } }
+  described.projectors.insert(1, backward)
+  expect_report(described, """
+    {square_place}
+    Brightness: 100.0 lux, limited by a
+      a gives 100% of the light
+      e lights none of the picture, so check its position and aim
+      b is switched off, since it would give under 2% of the light
+
+    """)
+}
+
+test "a projector that's switched off has its files replaced by black ones" with scenarios {
+  set_time_limit(120s)
+  expected = """
+    {square_place}
+    Brightness: 100.0 lux, limited by a
+      b is switched off, since it would give under 5% of the light
+      a gives 100% of the light
+    Photo 001:  2.90 m wide and 1.45 m high, 0% cut off, from lake.ppm
+
+    """
+
+  var described = with_sliver(0)
+  described.projectors.reverse()
+  black = concat(["P6\n400 300\n255\n", List.filled(3 * 400 * 300, u8(0))])
+  names = ["b-grid", "b-mask", "b/001"]
+  with_hall(described, () => {
+    write_file("lake.ppm", "P3\n2 1\n255\n255 0 0  0 0 255\n")
+    expect run_command("hall.json out lake.ppm").exit_code == 0
+    for name in names { expect saved(name) != black }
+    green_grid = saved("a-grid")
+
+    write_file("hall.json", json.encode(hall.Hall { ..described, least_percent: 5 }))
+    expect run_command("hall.json out lake.ppm") == CommandResult { stdout: expected }
+    for name in names { expect saved(name) == black }
+    expect saved("a-grid") == green_grid
+  })
+}
+
+test "it exits with 2 unless least_percent is a whole number from 0 to 20" with scenarios {
+  with_hall(with_sliver(7), () => {
+    for value in ["21", "2.5"] {
+      source = json.encode(with_sliver(7))
+      write_file("hall.json", source.replace(`"least_percent":7`, "\"least_percent\":{value}"))
+      result = run_command("hall.json out")
+      expect result.exit_code == 2 and result.stdout == ""
+      expect result.stderr.contains("least_percent")
+    }
+  })
+}
+
+test "a weak projector stays on if it alone lights an edge of the picture" with scenarios {
+  projectors = [wide_angle("a", 0.05, 1200.0), wide_angle("b", 0.25, 120.0)]
+  wide = hall.Hall { ..near_wall(projectors), picture: hall.Proportions { wide: 2, high: 1 } }
+  expect report_of(wide).contains("  b gives 16% of the light\n")
+  expect_report(hall.Hall { ..wide, least_percent: 20 }, report_of(wide))
 }

@@ -6,6 +6,7 @@ import ./picture { Picture, is_fully_lit }
 import ./placement { Crop, Placement }
 import ./room { Room }
 import ./shadows { Disc }
+import ./sparing
 import ./square { Square }
 import ./wall { Wall }
 
@@ -98,9 +99,10 @@ pub fn Plan.new(hall: Hall) -> Plan {
     result.blend.brightness.lux >= hall.least_lux * (1.0 - 1e-9)
   }
 
-  room = Room(hall)
-  grid = Grid(room.wall, hall.picture, hall.sample_spacing)
-  chosen = picture.choose(room, grid, hall.least_lux)
+  all_on = Room(hall)
+  grid = Grid(all_on.wall, hall.picture, hall.sample_spacing)
+  chosen = picture.choose(all_on, grid, hall.least_lux)
+  room = if hall.least_percent == 0 { all_on } else { sparing.without_weak(hall, all_on, chosen) }
   blended = Blend(room, chosen)
   proof blend.dimmest_is_lit(room, chosen, hall.least_lux, blended.brightness.lux)
   Plan { blend: blended, room, picture: chosen }

@@ -1,5 +1,5 @@
 // What the command prints: enough to mark the picture's place on the wall with tape.
-import ./hall { Lux }
+import ./hall { Hall }
 import ./plan { Plan }
 import ./seams
 import ./show { Show, Slide }
@@ -7,7 +7,7 @@ import ./show { Show, Slide }
 // A picture that's printed with fewer lux than this is warned of, unless the hall has a least_lux.
 const dim_lux = 10.0
 
-pub fn describe(plan: Plan, least_lux: Lux, saved: Show = Show {}) -> Text {
+pub fn describe(hall: Hall, plan: Plan, saved: Show = Show {}) -> Text {
   claim result.contains(
     "limited by {plan.room.projectors[plan.blend.brightness.limited_by].name}\n"
   )
@@ -25,7 +25,7 @@ pub fn describe(plan: Plan, least_lux: Lux, saved: Show = Show {}) -> Text {
     """
 
   for at, projector in plan.room.projectors {
-    text.add("  {projector.name} {contribution(plan, at)}\n")
+    text.add("  {projector.name} {contribution(hall, plan, at)}\n")
   }
 
   text.add(show_lines(plan, saved))
@@ -40,7 +40,7 @@ pub fn describe(plan: Plan, least_lux: Lux, saved: Show = Show {}) -> Text {
       """)
   }
 
-  if least_lux == 0.0 and lux < dim_lux {
+  if hall.least_lux == 0.0 and lux < dim_lux {
     text.add(
       "Warning: the picture is very dim. Set least_lux for a smaller, brighter one, or add light.\n"
     )
@@ -76,7 +76,11 @@ fn rounded_down(lux: F64) -> F64 {
   (lux * 10.000_000_001).floor() / 10.0
 }
 
-fn contribution(plan: Plan, projector: Int) -> Text {
+fn contribution(hall: Hall, plan: Plan, projector: Int) -> Text {
+  if not plan.room.projectors[projector].is_on {
+    return "is switched off, since it would give under {hall.least_percent}% of the light"
+  }
+
   percent = plan.blend.percent_from(projector)
     else return "lights none of the picture, so check its position and aim"
   "gives {percent}% of the light"
