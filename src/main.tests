@@ -662,6 +662,21 @@ test "it exits with 2 unless least_percent is a whole number from 0 to 20" with 
   })
 }
 
+test "the example at 16:9 does without its left projector" {
+  picture = hall.Proportions { wide: 16, high: 9 }
+  expect report_of(hall.Hall { ..hall.parse(halls.example_source), picture, least_percent: 5 })
+    == """
+      Picture:    5.90 m wide and 3.32 m high (16:9)
+      Left edge:  4.14 m along the wall, which is 10.59 m long
+      Lower edge: 0.61 m above the floor
+      Brightness: 115.0 lux, limited by right
+        left is switched off, since it would give under 5% of the light
+        middle gives 45% of the light
+        right gives 55% of the light
+
+      """
+}
+
 test "a weak projector stays on if it alone lights an edge of the picture" with scenarios {
   projectors = [wide_angle("a", 0.05, 1200.0), wide_angle("b", 0.25, 120.0)]
   wide = hall.Hall { ..near_wall(projectors), picture: hall.Proportions { wide: 2, high: 1 } }

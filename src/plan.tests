@@ -122,6 +122,14 @@ test "the masks are even in a picture that least_lux has made smaller" {
   expect_even(brighter)
 }
 
+test "the masks are even once the others have taken over from a projector that's switched off" {
+  set_time_limit(120s)
+  var hall = Hall { ..halls.odd(each(Shape.bay, Shape.wave), 2), least_percent: 20 }
+  hall.projectors.insert(1, Projector { ..hall.projectors[1], name: "twin", lumens: 600.0 })
+  expect not Plan(hall).room.projectors[1].is_on
+  expect_even(hall)
+}
+
 // Light meters stand at the corners of 15 by 6 patches of the picture. Returns their readings, as
 // parts of the picture's brightness, and expects no light to fall anywhere else.
 fn meter_readings(hall: Hall, plan: Plan) -> List<List<F64>> {

@@ -1,0 +1,155 @@
+import vectors { vec2 }
+import ./frame
+import ./hall { Pillar, Projector, Proportions }
+import ./halls { Shape, flat, straight }
+import ./image { Image }
+import ./mask
+import ./model { Model }
+import ./pattern
+import ./photos
+import ./plan { Plan }
+import ./preview
+import ./report
+import ./seams
+
+fn asking(least_percent: LeastPercent, described: Hall) -> Hall {
+  Hall { ..described, least_percent }
+}
+
+fn names_off(described: Hall) -> List<Text> {
+  Plan(described).room.projectors.filter(projector => not projector.is_on).map(off => off.name)
+}
+
+// Projectors that all light the same samples, and so share by their lumens.
+fn stacked(lumens: [F64]) -> Hall {
+  flat(List.filled_by(lumens.size, at => straight("p{at}", 0.05, lumens[at])))
+}
+
+test "it goes by the percentage that's printed" {
+  expect names_off(asking(5, stacked([955.1, 44.9]))) == ["p1"]
+  expect names_off(asking(5, stacked([954.9, 45.1]))).is_empty()
+  expect names_off(asking(1, stacked([999.0, 1.0]))) == ["p1"]
+  expect names_off(asking(0, stacked([999.0, 1.0]))).is_empty()
+}
+
+test "they're judged together, though one would give enough once the other is off" {
+  expect names_off(asking(20, stacked([180.0, 640.0, 180.0]))) == ["p0", "p2"]
+}
+
+test "the picture is as bright as those that stay on can make it, down to least_lux" {
+  // The first has 100 lux, and the others 15 and 10.
+  described = asking(20, stacked([1200.0, 180.0, 120.0]))
+  for (least_lux, off, lux) in [
+    (0.0, 2, 100.0),
+    (100.0, 2, 100.0),
+    (105.0, 1, 115.0),
+    (120.0, 0, 125.0),
+  ] {
+    brighter = Hall { ..described, least_lux }
+    expect names_off(brighter) == ["p1", "p2"].last_items(off).map(name => "{name}")
+    expect Plan(brighter).blend.brightness.lux.is_near(lux, 1e-6)
+  }
+}
+
+test "if all are weak, the last of equals stays on" {
+  expect names_off(asking(20, stacked([200.0; 6]))) == ["p0", "p1", "p2", "p3", "p4"]
+}
+
+test "a row of weak projectors that each have a stretch of their own all stay on" {
+  row = List.filled_by(7, at => Projector {
+    ..straight("p{at}", 1.3 * F64(at - 3)),
+    throw_ratio: 4.0,
+  })
+
+  described = Hall { ..flat(row), picture: Proportions { wide: 10, high: 1 } }
+  plan = Plan(described)
+  expect every at in 0..7 { is_weak(plan.blend.percent_from(at), 20) }
+  expect report.describe(described, Plan(asking(20, described))) == report.describe(described, plan)
+}
+
+// The picture is a's whole image, and the weak ones light its shadow from the side.
+fn shadowed(diameter: F64, weak: [Projector]) -> Hall {
+  var described = flat([straight("a", 0.05)] + weak, [Pillar { x: 0.05, y: 3.0, diameter }])
+  described.wall.points = [-1.9, 2.0].map(x => hall.WallPoint { x, y: 6.0 })
+  asking(20, described)
+}
+
+test "of two weak projectors that fill a pillar's shadow, the stronger stays on" {
+  expect names_off(shadowed(0.1, [straight("b", 1.05, 60.0)])).is_empty()
+  expect names_off(shadowed(0.1, [straight("b", 1.05, 60.0), straight("c", 1.05, 30.0)])) == ["c"]
+  expect names_off(shadowed(0.1, [straight("b", 1.05, 30.0), straight("c", 1.05, 60.0)])) == ["b"]
+}
+
+test "a shadow between samples is warned of, once the projector that filled it is off" {
+  described = shadowed(0.02, [straight("b", 1.05, 60.0)])
+  (before, after) = (Plan(asking(0, described)), Plan(described))
+  expect names_off(described) == ["b"]
+  expect seams.find(before.room, before.picture).is_empty()
+  expect seams.find(after.room, after.picture).size == 1
+}
+
+// The first projector's grid, mask and frame, and both previews.
+fn pictures_of(described: Hall) -> List<Image> {
+  (plan, count, shown) = (Plan(described), described.projectors.size, photos.checkerboard(4, 3))
+  grids = List.filled_by(count, at => pattern.draw(plan, at))
+  masks = List.filled_by(count, at => mask.draw(plan, at))
+  frames = List.filled_by(count, at => frame.draw(plan, at, shown, 0))
+  seen = preview.draw(described, plan, grids, masks)
+  [grids[0], masks[0], frames[0], seen, preview.of_frames(described, plan, frames)]
+}
+
+test "the other's files and the previews are those of a hall without the projector" {
+  set_time_limit(120s)
+  expect pictures_of(asking(20, stacked([1200.0, 120.0]))) == pictures_of(stacked([1200.0]))
+}
+
+// The percentage in each projector's line of the report, or none if the line has none to give.
+fn printed_percents(described: Hall, plan: Plan) -> List<Int?> {
+  report.describe(described, plan)
+    .lines()[4..][..described.projectors.size]
+    .map(line => { (try line.cut_text(" gives ").1).cut('%').0.to_int() })
+}
+
+// Whether the model finds enough light at every sample of the picture.
+fn is_lit_in(model: Model, plan: Plan) -> Bool {
+  (corner, side) = (plan.picture.corner(plan.room), plan.picture.samples.side)
+  every x in 0..side {
+    every y in 0..side {
+      lux = model.lux(corner + vec2(F64(100 * x), F64(40 * y)) / 1000.0)
+      lux > 0.0 and lux >= model.hall.least_lux
+    }
+  }
+}
+
+test "in crooked halls, just the weak ones that the model can do without are switched off" {
+  set_time_limit(120s)
+  var off_count = 0, needed_count = 0
+  least_lux = each(0.0, 60.0)
+  for shape in Shape.all {
+    for seed in [2, 5] {
+      // A cell is 100 by 40 millimeters.
+      var today = Hall { ..halls.odd(shape, seed), sample_spacing: 0.1, least_lux }
+      today.projectors.push(Projector { ..straight("left", -1.3, 500.0), throw_ratio: 1.0 })
+      today.projectors.push(Projector { ..straight("right", 0.7, 300.0), throw_ratio: 1.0 })
+      (before, after) = (Plan(today), Plan(asking(20, today)))
+      expect after.picture == before.picture
+
+      is_on = after.room.projectors.map(projector => projector.is_on)
+      on = List.filled_by(5, at => at).filter(at => is_on[at]).map(at => today.projectors[at])
+      expect is_lit_in(Model(Hall { ..today, projectors: on }), after)
+      for at, percent in printed_percents(today, before) {
+        is_under = percent is some(printed) and printed < 20
+        if not is_on[at] {
+          expect is_under
+          off_count += 1
+        } else if is_under {
+          rest = on.filter(projector => projector.name != today.projectors[at].name)
+          expect not is_lit_in(Model(Hall { ..today, projectors: rest }, spare: 0.005), after)
+          needed_count += 1
+        }
+      }
+    }
+  }
+
+  expect off_count >= 5 and needed_count >= 5
+}
