@@ -17,6 +17,7 @@ spec fn lands_on_photo(plan: Plan, at: Int, placed: Placement, pixel: Vec2<F64>)
 
 pub fn draw(plan: Plan, at: Int, photo: Photo, crop: Crop) -> Image {
   claim result.pixels == plan.room.projectors[at].lens.pixels
+  claim if not plan.room.projectors[at].is_on { result.is_black() }
 
   // A pixel is black unless its middle lands on the photo.
   claim every y in 0..result.pixels.height {

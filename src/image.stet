@@ -14,6 +14,14 @@ pub spec fn Image.byte_at(self, x: Int, y: Int, channel: Int) -> u8? {
   @bytes.get(y * (3 * @pixels.width) + 3 * x + channel)
 }
 
+pub spec fn Image.is_black(self) -> Bool {
+  every y in 0..@pixels.height {
+    every x in 0..@pixels.width {
+      every channel in 0..3 { @byte_at(x, y, channel) == 0 }
+    }
+  }
+}
+
 pub fn middle(x: Int, y: Int) -> Vec2<F64> { vec2(F64(x) + 0.5, F64(y) + 0.5) }
 
 pub fn to_byte(level: F64) -> u8 {

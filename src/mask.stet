@@ -32,6 +32,7 @@ pub spec fn level_at(plan: Plan, at: Int, pixel: Vec2<F64>) -> F64 {
 
 pub fn draw(plan: Plan, at: Int) -> Image {
   claim result.pixels == plan.room.projectors[at].lens.pixels
+  claim if not plan.room.projectors[at].is_on { result.is_black() }
 
   // A pixel is black unless its light lands in the picture.
   claim every y in 0..result.pixels.height {

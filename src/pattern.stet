@@ -21,6 +21,8 @@ const inside_glow = 0.3
 const outside_glow = 0.17
 
 pub fn draw(plan: Plan, at: Int) -> Image {
+  claim if not plan.room.projectors[at].is_on { result.is_black() }
+
   projector = plan.room.projectors[at]
   tint = tints[at % tints.size]
   Image.painted(projector.lens.pixels, pixel => {

@@ -38,14 +38,14 @@ pub fn Plan.new(hall: Hall) -> Plan {
       and rectangle.width * hall.picture.high == rectangle.height * hall.picture.wide
   }
 
-  // It has no unlit sample, and nothing larger is fully lit.
+  // It has no unlit sample, and nothing larger is fully lit, even with every projector on.
   claim if succeeds {
     is_fully_lit(result.room, result.picture.grid, hall.least_lux, result.picture.samples)
   }
 
-  claim if succeeds {
+  claim if succeeds and Room(hall) returns its_room {
     every other: Square {
-      if is_fully_lit(result.room, result.picture.grid, hall.least_lux, other) {
+      if is_fully_lit(its_room, result.picture.grid, hall.least_lux, other) {
         other.side <= result.picture.samples.side
       }
     }
@@ -97,6 +97,22 @@ pub fn Plan.new(hall: Hall) -> Plan {
   // It's never dimmer than the hall's file allows, beyond a billionth.
   claim if succeeds and hall.least_lux > 0.0 {
     result.blend.brightness.lux >= hall.least_lux * (1.0 - 1e-9)
+  }
+
+  // The room is the hall's, but for the projectors that are switched off.
+  claim if succeeds and Room(hall) returns its_room {
+    sparing.is_same_but_for_switches(result.room, its_room)
+  }
+
+  // Each of those would light some of the picture with all of them on, but under least_percent.
+  claim if succeeds and Room(hall) returns its_room {
+    every at, projector in result.room.projectors {
+      if not projector.is_on {
+        hall.least_percent > 0
+          and Blend(its_room, result.picture).percent_from(at) is some(given)
+          and given < hall.least_percent
+      }
+    }
   }
 
   all_on = Room(hall)

@@ -77,6 +77,8 @@ fn rounded_down(lux: F64) -> F64 {
 }
 
 fn contribution(hall: Hall, plan: Plan, projector: Int) -> Text {
+  claim result.starts_with("is switched off") == not plan.room.projectors[projector].is_on
+
   if not plan.room.projectors[projector].is_on {
     return "is switched off, since it would give under {hall.least_percent}% of the light"
   }

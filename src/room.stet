@@ -68,6 +68,7 @@ pub fn Room.has_clear_path(self, projector: Projector, spot: Spot) -> Bool {
 // The place in the projector's image that lights a point, or none if its light doesn't get there.
 pub fn Room.pixel_lighting(self, projector: Projector, point: WallPoint) -> Vec2<F64>? {
   claim if @is_shadowed(projector, point.spot) { result is none }
+  claim if not projector.is_on { result is none }
 
   if not projector.is_on { return none }
   pixel = try projector.lens.pixel_toward(point.position())
@@ -77,6 +78,7 @@ pub fn Room.pixel_lighting(self, projector: Projector, point: WallPoint) -> Vec2
 // Follows the ray through a place in the projector's image.
 pub fn Room.follow(self, projector: Projector, pixel: Vec2<F64>) -> Landing {
   claim if result is :wall(point) { not @is_shadowed(projector, point.spot) }
+  claim (result is :off) == not projector.is_on
 
   if not projector.is_on { return :off }
   ray = projector.lens.ray(pixel)

@@ -1,6 +1,6 @@
 import vectors { vec2 }
 import ./frame
-import ./hall { Pillar, Projector, Proportions }
+import ./hall { Pillar, Proportions }
 import ./halls { Shape, flat, straight }
 import ./image { Image }
 import ./mask
@@ -56,7 +56,7 @@ test "if all are weak, the last of equals stays on" {
 }
 
 test "a row of weak projectors that each have a stretch of their own all stay on" {
-  row = List.filled_by(7, at => Projector {
+  row = List.filled_by(7, at => hall.Projector {
     ..straight("p{at}", 1.3 * F64(at - 3)),
     throw_ratio: 4.0,
   })
@@ -68,7 +68,7 @@ test "a row of weak projectors that each have a stretch of their own all stay on
 }
 
 // The picture is a's whole image, and the weak ones light its shadow from the side.
-fn shadowed(diameter: F64, weak: [Projector]) -> Hall {
+fn shadowed(diameter: F64, weak: [hall.Projector]) -> Hall {
   var described = flat([straight("a", 0.05)] + weak, [Pillar { x: 0.05, y: 3.0, diameter }])
   described.wall.points = [-1.9, 2.0].map(x => hall.WallPoint { x, y: 6.0 })
   asking(20, described)
@@ -129,8 +129,8 @@ test "in crooked halls, just the weak ones that the model can do without are swi
     for seed in [2, 5] {
       // A cell is 100 by 40 millimeters.
       var today = Hall { ..halls.odd(shape, seed), sample_spacing: 0.1, least_lux }
-      today.projectors.push(Projector { ..straight("left", -1.3, 500.0), throw_ratio: 1.0 })
-      today.projectors.push(Projector { ..straight("right", 0.7, 300.0), throw_ratio: 1.0 })
+      today.projectors.push(hall.Projector { ..straight("left", -1.3, 500.0), throw_ratio: 1.0 })
+      today.projectors.push(hall.Projector { ..straight("right", 0.7, 300.0), throw_ratio: 1.0 })
       (before, after) = (Plan(today), Plan(asking(20, today)))
       expect after.picture == before.picture
 
