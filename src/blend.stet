@@ -159,6 +159,13 @@ pub fn Blend.new(room: Room, picture: Picture) -> Blend {
 // How much of the light a projector gives, to the nearest percent with halves rounded up. It's none
 // if the projector has no share at all.
 pub fn Blend.percent_from(self, projector: Int) -> Int? {
+  spec given = @shares.sum(column => column.sum(sample => sample[projector]))
+  spec all_light = 1_000_000 * @shares.size * @shares.size
+  claim (result is none) == (given == 0)
+  claim if result is some(percent) and given > 0 {
+    (2 * percent - 1) * all_light <= 200 * given < (2 * percent + 1) * all_light
+  }
+
   total = @shares.sum(column => column.sum(sample => sample[projector]))
   whole = full * @shares.size * @shares.size
   if total == 0 { none } else { (200 * total + whole) / (2 * whole) }
