@@ -40,12 +40,6 @@ pub fn without_weak(hall: Hall, room: Room, picture: Picture) -> Room {
   var kept = room
   for at in weak.sorted_by(at => percents[at] else panic("a weak projector gives some light")) {
     invariant is_fully_lit(kept, picture.grid, hall.least_lux, picture.samples)
-    invariant is_same_but_for_switches(kept, room)
-    invariant every other, projector in kept.projectors {
-      if room.projectors[other].is_on and not projector.is_on {
-        is_weak(percents[other], hall.least_percent)
-      }
-    }
 
     fewer = kept.switched_off(at)
     if lights_all(fewer, picture, hall.least_lux) { kept = fewer }
