@@ -38,8 +38,8 @@
 - If no picture fits and `least_lux` is above 0, the message also suggests lowering it.
 - If `least_lux` is 0 and the printed brightness is under 10.0 lux, the report's last line warns that
   the picture is very dim.
-- `least_percent` is a whole number from 0 to 20, and 0 if it's left out. Anything else is refused
-  with exit 2, and the message names the field.
+- `least_percent` is a whole number from 0 to 20, written without a point, and 0 if it's left out.
+  Anything else is refused with exit 2, and the message names the field.
 - A projector is switched off if, with every projector on, its line would print a percentage under
   `least_percent`, and the picture stays fully lit without it. They're judged once. One that lights
   none of the picture isn't switched off.
