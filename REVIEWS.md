@@ -57,3 +57,55 @@ NOTES.md or README.md names each of these, but they could hurt.
    `"least_lux": 100` finds one of the same size with ten times the light.
 5. **A groove between samples is dim with no warning.** Put (0.004, 6), (0.01, 6.05) and (0.016, 6) between
    the wall's ends, with `sample_spacing` 0.25. About 10 cm of the picture gets 23 lux in place of 192.
+
+## 2027-01-07, at 95fc223
+The code is as in the review above, so its bugs stand, and I looked elsewhere. I looked at previews and
+grids on round, convex, U-shaped and high walls, from many seats. I tried odd JSON (a byte-order mark,
+UTF-16, repeated fields, nulls), options in any order, FOLDER as `.`, `..` or a link, and FOLDER left out.
+I also tried runs that are killed or can't finish a file, two runs at once, 24 projectors (17 s), and walls
+of many points. In 40 random halls with any roll and four gammas, a checkerboard and stripes of 20
+megapixels gave half the mask's light at every pixel, within one level.
+
+I found two more bugs, which are numbered on from those above. Neither touches the masks or the frames.
+The cases are changes to the same hall.
+
+### Bug 3: the preview can look over the top of the picture, and miss the photo altogether
+- **Input:** a room 6 m by 8 m with the picture on three walls, seen from the back, and any 3:2 photo.
+  The points are (-3, 0), (-3, 8), (3, 8) and (3, 0), with `bottom` 1.5, `top` 3.3, `picture` 12:1, and
+  `seat` (0, 0, 1.3). Raise `a` to `z` 2.5. Add `l` at (2, 4, 2.5) with `turn` -90, and `r` at
+  (-2, 4, 2.5) with `turn` 90, both with `throw_ratio` 0.5.
+- **Right answer:** `preview-001.ppm` shows the photo, which is straight ahead of the seat, 8 m away, and
+  1 to 14 degrees above eye level. README.md calls that file "the view from the seat, with those frames
+  showing", and has the volunteer check the show by it. The picture's ends may be too far round to fit,
+  but its middle isn't.
+- **What it did:** it exits with 0, and reports a photo of 2.70 by 1.80 m, but `preview-001.ppm` has not
+  one pixel of it. `preview.ppm` misses the whole front wall too, and is mostly the dark above the walls.
+  From a seat at `y` 1, only the photo's top edge shows. From `y` -3, all of it does.
+- In examples/hall.json, a `seat` at (0, 5, 1.3) loses the lowest tenth of a 3:2 photo, with dark to spare
+  above it, so the photo looks cropped when it isn't.
+- It can happen with no `seat`. With the wall from `x` -1 to 1, `bottom` 7, `top` 8.125 and `a` at `z` 7.5,
+  the preview has none of the photo.
+
+### Bug 4: the alignment grid loses whole lines on a wall that's lit at a slant
+- **Input:** the points (-1, 3), (-1, 6) and (2, 6), and `picture` 8:3. That gives 32.0 lux, and no warning.
+- **Right answer:** six upright lines on the side wall, 33 cm apart. A square is 16 pixels wide or more
+  there, so there's room to draw them. The volunteer lines the projectors up by these lines, and rule 6
+  needs each projector to draw the same ones.
+- **What it did:** in `a-grid.ppm`, the lines at 2.08 and 2.41 m along the wall, at columns 337 and 356,
+  aren't there at all. Their red is 77, like the background's. Three of the other four reach only 94 to
+  129 of 255.
+- With the points (-1, 3), (-1, 12) and (3, 12), and `picture` 8:1, it loses 11 of the side wall's 33
+  lines, and the bold middle one is among them.
+
+### For the owner to decide
+6. **A P6 photo whose header has Windows line ends can be shown in the wrong colors.** Take
+   `P6\r\n3 2\r\n255\r\n`, and six pixels of (200, 30, 10). It exits with 0, and the frame is green,
+   (10, 200, 30). The format allows only one blank after the header, and such a file is usually refused.
+   But it passes when its last byte is 9 to 13, 32 or 35, as in a dark corner, since NOTES.md lets blanks
+   and comments follow the pixels.
+7. **A wall of many points slows every photo, and not just the start.** README.md gives half a minute for
+   the example with 300 points. I measured 20 s, and then 10 s more for each photo, even one of six pixels.
+   At that rate 100 photos take 17 minutes, with nothing printed. With one arc, each takes under a second.
+8. **Two runs into one folder can mix their shows, and both exit with 0.** I started a red show and a blue
+   one together on the example. In one try of three, slide 001 was red on `left` and blue on the other two.
+   Should a second run be refused?
