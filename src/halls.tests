@@ -28,6 +28,21 @@ pub fn straight(name: Str, x: F64, lumens: F64 = 1200.0) -> Projector {
   }
 }
 
+// A wall through these points, from 1 to 3.25 meters up, with samples at the usual spacing.
+pub fn along(points: [(F64, F64)], projectors: [Projector]) -> Hall {
+  corners: List<WallPoint> = points.map(((x, y)) => WallPoint { x, y })
+  Hall { wall: WallShape { points: corners, bottom: 1.0, top: 3.25 }, projectors, seat: none }
+}
+
+// A wall of 4 by 2.25 meters, which a picture of 16:9 fills.
+pub fn screen(projectors: [Projector]) -> Hall { along([(-2.0, 6.0), (2.0, 6.0)], projectors) }
+
+// From x = 0, it puts 192 lux on all of the screen.
+pub fn borrowed(name: Str, x: F64, lumens: F64 = 3000.0) -> Projector {
+  pixels = Pixels { width: 1280, height: 800 }
+  Projector { ..straight(name, x, lumens), throw_ratio: 1.2, pixels }
+}
+
 // The example, with a coarser grid and fewer pixels, so that tests run quickly.
 pub fn small_example() -> Hall {
   var small = hall.parse(example_source)

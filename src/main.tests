@@ -1,7 +1,7 @@
 // These tests run the real main on a simulated machine.
 import json
 import server/scenarios { CommandResult, read_file, read_file_bytes, run_command, write_file }
-import ./halls { flat, straight }
+import ./halls { borrowed, flat, straight }
 
 // Runs a test's commands on a machine that has this hall in hall.json.
 fn with_hall(described: hall.Hall, scene: fn()) {
@@ -682,4 +682,27 @@ test "a weak projector stays on if it alone lights an edge of the picture" with 
   wide = hall.Hall { ..near_wall(projectors), picture: hall.Proportions { wide: 2, high: 1 } }
   expect report_of(wide).contains("  b gives 16% of the light\n")
   expect_report(hall.Hall { ..wide, least_percent: 20 }, report_of(wide))
+}
+
+fn between_side_walls(projector: hall.Projector) -> hall.Hall {
+  halls.along([(-2.0, 4.0), (-2.0, 6.0), (2.0, 6.0), (2.0, 4.0)], [projector])
+}
+
+const front_wall_place = """
+  Picture:    4.00 m wide and 2.25 m high (16:9)
+  Left edge:  2.00 m along the wall, which is 8.00 m long
+  Lower edge: 1.00 m above the floor
+  """
+
+test "side walls don't dim or shrink a picture that's just on the front wall" {
+  described = hall.Hall { ..between_side_walls(borrowed("a", 0.0)), least_lux: each(0.0, 100.0) }
+  expect report_of(described)
+    == "{front_wall_place}\nBrightness: 192.0 lux, limited by a\n  a gives 100% of the light\n"
+}
+
+test "a picture between side walls is as bright from the left as from the right" {
+  (x, turn) = each((-1.5, 12.0), (1.5, -12.0))
+  turned = hall.Projector { ..borrowed("a", x), aim: hall.Aim { turn }, throw_ratio: 1.1 }
+  expect report_of(between_side_walls(turned))
+    == "{front_wall_place}\nBrightness: 121.4 lux, limited by a\n  a gives 100% of the light\n"
 }
