@@ -148,7 +148,7 @@ fn lens_of(projector: Projector) -> Vec3<F64> {
 }
 
 // Counterclockwise.
-fn rotated(arrow: Vec2<F64>, degrees: F64) -> Vec2<F64> {
+pub fn rotated(arrow: Vec2<F64>, degrees: F64) -> Vec2<F64> {
   (cos, sin) = (degrees.to_radians().cos(), degrees.to_radians().sin())
   vec2(arrow.x * cos - arrow.y * sin, arrow.x * sin + arrow.y * cos)
 }

@@ -1,10 +1,10 @@
 // Checks the finished pictures against a plain model of the hall, by throwing each pixel's lumens
 // at the wall and adding up what arrives.
 import vectors { Vec2, vec2 }
-import ./hall { Projector, WallPoint }
+import ./hall { Projector, Proportions, WallPoint }
 import ./halls { Shape }
 import ./mask
-import ./model { Model }
+import ./model { Model, rotated }
 import ./pattern
 import ./report
 import ./seams
@@ -262,4 +262,77 @@ test "a wing of the wall that points straight at the projector isn't part of the
   // The wing is 3.16 meters long. Beyond it, 1,200 lumens are spread over 12 by 9 meters.
   expect plan.picture.corner(plan.room).x.is_near(3.2, 1e-9)
   expect plan.blend.brightness.lux.is_near(1200.0 / 108.0, 1e-9)
+}
+
+type Tens = Int where -3 <= it <= 3
+type Swing = Int where 0 <= it <= 13
+type Cells = Int where 1 <= it <= 20
+type Term = Int where 1 <= it <= 16
+
+// A front wall that's 4 meters long, and the picture that fills it. `slant` and `bend` are in tens
+// of degrees, and the projector is `aside` half meters to the right.
+data Front { slant: Tens, bend: Tens, aside: Tens, high: Term, extra_width: Term }
+
+fn Front.hall(self) -> Hall {
+  angle = F64(10 * @bend).to_radians() / 2.0
+  (half_chord, bulge) = if @bend == 0 {
+    (2.0, 0.0)
+  } else {
+    (2.0 * angle.sin() / angle, 2.0 * (1.0 - angle.cos()) / angle)
+  }
+
+  half = rotated(vec2(half_chord, 0.0), F64(10 * @slant))
+  projector = Projector { ..halls.straight("a", F64(@aside) / 2.0), throw_ratio: 0.4 }
+  var hall = halls.along([(-half.x, 6.0 - half.y), (half.x, 6.0 + half.y)], [projector])
+  hall.wall.points[1].bulge = bulge
+  hall.picture = Proportions { wide: @high + @extra_width, high: @high }
+  hall.wall.top = 1.000_001 + 4.0 * F64(@high) / F64(hall.picture.wide)
+  Hall { ..hall, sample_spacing: 0.1 }
+}
+
+// The far end of a side wall, which is swung away from pointing straight at the lens. If it's swung
+// outward, it casts no shadow on the front wall.
+fn side_wall_end(corner: WallPoint, lens: Vec2<F64>, degrees: Int, length: F64) -> WallPoint {
+  heading = rotated((lens - corner.place()).normalize_or_zero(), F64(degrees))
+  end = corner.place() + heading * length
+  WallPoint { x: end.x, y: end.y }
+}
+
+fn expect_front_light(front: Front, left: Swing, right: Swing, cells: Cells) {
+  var hall = front.hall()
+  (model, height) = (Model(hall), 4.0 * F64(hall.picture.high) / F64(hall.picture.wide))
+  var lux = F64.infinity()
+  for x in 0..=40 {
+    for y in 0..=40 {
+      lux = min(lux, model.lux(vec2(F64(x) / 10.0, 1.0 + F64(y) / 40.0 * height)))
+    }
+  }
+
+  [first, last] = copy hall.wall.points else panic("a front wall has two points")
+  (lens, length) = (hall.projectors[0].position.point().xy(), F64(cells) / 10.0)
+  hall.wall.points = [
+    side_wall_end(first, lens, -15 * left, length),
+    first,
+    last,
+    side_wall_end(last, lens, 15 * right, length),
+  ]
+
+  // A cell can be a few nanometers short, to keep its proportions.
+  for least_lux in [0.0, 0.9999 * lux] {
+    plan = Plan(Hall { ..hall, least_lux })
+    expect plan.picture.corner(plan.room).x.is_near(length, 1e-5)
+    expect plan.picture.size().x.is_near(4.0, 1e-5)
+    expect (plan.blend.brightness.lux / lux).is_near(1.0, 1e-5)
+    expect seams.find(plan.room, plan.picture).is_empty()
+  }
+}
+
+test "a picture from corner to corner has the light of its own wall, whatever is beyond" (
+  front: Front,
+  left: Swing,
+  right: Swing,
+  cells: Cells,
+) {
+  set_time_limit(120s)
+  expect_front_light(front, left, right, cells)
 }
