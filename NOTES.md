@@ -29,6 +29,7 @@
 13. A projector that's reported as switched off has nothing but black in its files, so pulling its
     plug changes nothing on the wall. In the rules above, its light reaches nothing.
 14. A projector that would give `least_percent` or more is never switched off.
+15. Where a picture ends at a corner, left or right, the wall beyond never dims it, except by a shadow.
 
 ## Other rules
 - `least_lux` is a number from 0 to 1,000,000, and 0 if it's left out. Anything else is refused with
@@ -54,10 +55,12 @@
   with no shadow between them, and looks for shadows at every millimeter. A groove that's only dim
   gets no warning.
 - The sampling grid's cells have the picture's proportions, and start at the wall's lower left.
+- A sample on a picture's left or right edge that's under half a millimeter from a corner is on the
+  picture's own piece of wall. Inside a picture, one that's just at a corner is on the piece to its left.
 - Of equally large pictures, the one nearest the middle of the wall's samples wins, then the leftmost
   and lowest.
 - Light that runs along the wall, from a lens that's within a micrometer of being in line with it,
-  doesn't light it.
+  doesn't light it. Such a piece of wall, if it's straight, casts no shadow either.
 - Pillars are 2 mm thicker all around than entered. They and the wall block light at every height.
 - Projectors are ideal: even across the image, of one color, and with a true black.
 - In an overlap, a projector's share follows its light there, and fades over a third of the picture's

@@ -32,7 +32,13 @@ pub spec fn is_fair_everywhere(room: Room, picture: Picture, shares: [List<List<
 
 // The lux that each projector's full white puts on the sample at x and y.
 fn lights_at(room: Room, picture: Picture, x: Int, y: Int) -> List<F64> {
-  lights_on(room, picture.grid, picture.samples.column + x, picture.samples.row + y)
+  lights_on(
+    room,
+    picture.grid,
+    picture.samples.column + x,
+    picture.samples.row + y,
+    picture.face(room, x),
+  )
 }
 
 fn total_at(room: Room, picture: Picture, x: Int, y: Int) -> F64 {
@@ -74,7 +80,14 @@ pub proof fn dimmest_is_lit(room: Room, picture: Picture, least_lux: Lux, lux: F
 
   prove every x in 0..picture.samples.side {
     every y in 0..picture.samples.side {
-      is_lit(room, picture.grid, least_lux, picture.samples.column + x, picture.samples.row + y)
+      is_lit(
+        room,
+        picture.grid,
+        least_lux,
+        picture.samples.column + x,
+        picture.samples.row + y,
+        picture.face(room, x),
+      )
     }
   }
 }

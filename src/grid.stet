@@ -4,7 +4,7 @@ import vectors { Vec2, vec2 }
 import ./hall { Length, Proportions }
 import ./room { WallPoint }
 import ./square { Square }
-import ./wall { Wall }
+import ./wall { Wall, corner_reach }
 
 // This many samples take a few gigabytes. A real hall needs about a hundredth of them.
 const max_samples = 25_000_000
@@ -25,6 +25,10 @@ pub type Grid {
 
 // A part of the unrolled wall, in nanometers from the first sample.
 pub data Rectangle { left: Int, bottom: Int, width: Int, height: Int }
+
+// A sample at a corner is on two faces of the wall, which get different light. On a picture's left
+// edge it counts as being `after` the corner, and on its right edge `before` it.
+pub type Face = usual | after | before
 
 pub data TooManySamples {}
 
@@ -94,14 +98,32 @@ fn samples_along(length: F64, step: Int) -> Int {
 // A cell's width and height in meters.
 pub fn Grid.cell_size(self) -> Vec2<F64> { vec2(meters(@cell_width), meters(@cell_height)) }
 
-pub fn Grid.sample(self, wall: Wall, column: Int, row: Int) -> WallPoint {
-  claim identical(result.spot, wall.spot_at(F64(column * @cell_width) / 1e9))
+pub fn Grid.sample(self, wall: Wall, column: Int, row: Int, face: Face = :usual) -> WallPoint {
+  spec exact = F64(column * @cell_width) / 1e9
+  claim if face is :usual { identical(result.spot, wall.spot_at(exact)) }
+  claim if face is :after { identical(result.spot, wall.spot_starting(exact)) }
+  claim if face is :before { identical(result.spot, wall.spot_ending(exact)) }
   claim identical(result.height, wall.bottom + F64(row * @cell_height) / 1e9)
 
-  WallPoint {
-    spot: wall.spot_at(meters(column * @cell_width)),
-    height: wall.bottom + meters(row * @cell_height),
+  along = meters(column * @cell_width)
+  spot = match face {
+    :usual => wall.spot_at(along)
+    :after => wall.spot_starting(along)
+    :before => wall.spot_ending(along)
   }
+
+  WallPoint { spot, height: wall.bottom + meters(row * @cell_height) }
+}
+
+pub fn Grid.is_at_corner(self, wall: Wall, column: Int) -> Bool {
+  wall.corner_near(meters(column * @cell_width), corner_reach) is not none
+}
+
+// The face that a column of a picture's samples is on.
+pub fn Grid.face(self, wall: Wall, samples: Square, column: Int) -> Face {
+  if column == samples.column and @is_at_corner(wall, column) { return :after }
+  if column - samples.column == samples.side - 1 and @is_at_corner(wall, column) { return :before }
+  :usual
 }
 
 // Whether the rectangle's corners are the square's corner samples.

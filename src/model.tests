@@ -111,7 +111,7 @@ fn Model.walk(self, from: Vec2<F64>, heading: Vec2<F64>) -> (F64, F64)? {
 
 // The place on the floor that's this far along the wall, and the way that the wall faces there.
 fn Model.spot(self, along: F64) -> (Vec2<F64>, Vec2<F64>) {
-  // A corner belongs to the piece on its left.
+  // A corner belongs to the piece on its left, as it does anywhere but on a picture's left edge.
   piece = @pieces[@pieces[1..].count(later => later.start < along)]
   piece.spot(along - piece.start)
 }

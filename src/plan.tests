@@ -336,3 +336,23 @@ test "a picture from corner to corner has the light of its own wall, whatever is
   set_time_limit(120s)
   expect_front_light(front, left, right, cells)
 }
+
+test "side walls that point straight at the lens cast no shadow on the corners" {
+  expect_front_light(Front { slant: 2, bend: -1, aside: 0, high: 1, extra_width: 1 }, 0, 0, 19)
+}
+
+test "a picture that's on a side wall by as little as a millimeter has that wall's light" {
+  (left, right) = each((3.999, 4.0), (4.001, 3.998))
+  points = [(-2.0, left), (-2.0, 6.0), (2.0, 6.0), (2.0, right)]
+  expect Plan(halls.along(points, [halls.borrowed("a", 0.0)])).blend.brightness.lux
+    .is_near(64.0, 0.1)
+}
+
+test "a picture that ends at a corner isn't brightened by the wall beyond either" {
+  // The picture is just the side wall, which the light grazes, and is dimmest at the corner.
+  points = each([(-1.0, 2.98), (-1.0, 6.0), (-0.98, 6.0)], [(0.98, 6.0), (1.0, 6.0), (1.0, 2.98)])
+  wide_angle = Projector { ..halls.borrowed("a", 0.0), throw_ratio: 0.6 }
+  plan =
+    Plan(Hall { ..halls.along(points, [wide_angle]), picture: Proportions { wide: 4, high: 3 } })
+  expect plan.blend.brightness.lux.is_near(8.0, 1e-6)
+}

@@ -36,10 +36,13 @@ fn is_seam(room: Room, picture: Picture, x: Int) -> Bool {
   // Shadows are upright, so one look across serves for all of them.
   width = picture.grid.cell_width
   left = picture.rectangle.left + x * width
-  spots = List.filled_by(
-    width / probe_spacing,
-    at => room.wall.spot_at(meters(left + (at + 1) * probe_spacing)),
-  )
+  right_edge = picture.rectangle.left + picture.rectangle.width
+  spots = List.filled_by(width / probe_spacing, at => {
+    along = left + (at + 1) * probe_spacing
+    is_last = along + probe_spacing > right_edge
+    if is_last { room.wall.spot_ending(meters(along)) } else { room.wall.spot_at(meters(along)) }
+  })
+
   unshadowed =
     room.projectors.filter(projector => spots.all(spot => room.has_clear_path(projector, spot)))
   any y in 0..picture.samples.side - 1 {

@@ -52,7 +52,14 @@ fn lights_all(room: Room, picture: Picture, least_lux: Lux) -> Bool {
   claim result
     == every column in picture.samples.column..picture.samples.column + picture.samples.side {
       every row in picture.samples.row..picture.samples.row + picture.samples.side {
-        is_lit(room, picture.grid, least_lux, column, row)
+        is_lit(
+          room,
+          picture.grid,
+          least_lux,
+          column,
+          row,
+          picture.grid.face(room.wall, picture.samples, column),
+        )
       }
     }
 
@@ -60,14 +67,27 @@ fn lights_all(room: Room, picture: Picture, least_lux: Lux) -> Bool {
   lit = parallel.filled_by(samples.side, x => {
     List.filled_by(
       samples.side,
-      y => is_lit(room, picture.grid, least_lux, samples.column + x, samples.row + y),
+      y => is_lit(
+        room,
+        picture.grid,
+        least_lux,
+        samples.column + x,
+        samples.row + y,
+        picture.face(room, x),
+      ),
     )
   })
 
   prove every column in samples.column..samples.column + samples.side {
     every row in samples.row..samples.row + samples.side {
-      lit[column - samples.column][row - samples.row]
-        == is_lit(room, picture.grid, least_lux, column, row)
+      lit[column - samples.column][row - samples.row] == is_lit(
+        room,
+        picture.grid,
+        least_lux,
+        column,
+        row,
+        picture.grid.face(room.wall, samples, column),
+      )
     }
   }
 

@@ -9,6 +9,10 @@ const joint_overlap = 1e-7
 // Nor must it put a place that's in line with the wall in front of it, so "in front" starts here.
 const least_clearance = 1e-6
 
+// A stretch of the wall that ends less than this from a corner ends at that corner. A sample misses
+// one by a little even with round measurements, since a cell is shortened to keep its proportions.
+pub const corner_reach = 0.0005
+
 pub type Wall {
   pieces: List<Piece>,
   pub readonly length: F64,
@@ -40,11 +44,33 @@ pub fn Wall.new(shape: WallShape) -> Wall {
 }
 
 pub fn Wall.spot_at(self, along: F64) -> Spot {
-  before = @pieces.partition_point(piece => piece.middle.along + piece.half_length < along)
+  before = @pieces.partition_point(piece => piece.end() < along)
 
   // The right end may round to just past the last piece.
   piece = @pieces[min(before, @pieces.size - 1)]
   piece.spot_at(along - piece.middle.along)
+}
+
+// The left end of a stretch of the wall. At a corner, it's on the piece that the stretch is on.
+pub fn Wall.spot_starting(self, along: F64) -> Spot {
+  piece = @pieces[@corner_near(along, corner_reach) else return @spot_at(along)]
+  piece.spot_at(max(along - piece.middle.along, -piece.half_length))
+}
+
+// The same for its right end.
+pub fn Wall.spot_ending(self, along: F64) -> Spot {
+  piece = @pieces[(@corner_near(along, corner_reach) else return @spot_at(along)) - 1]
+  piece.spot_at(min(along - piece.middle.along, piece.half_length))
+}
+
+// A corner that's less than `reach` meters from a place, as the number of pieces before it.
+pub fn Wall.corner_near(self, along: F64, reach: F64) -> Int? {
+  before = @pieces.partition_point(piece => piece.end() <= along - reach)
+  if before + 1 < @pieces.size and @pieces[before].end() < along + reach {
+    before + 1
+  } else {
+    none
+  }
 }
 
 pub fn Wall.first_hit(self, origin: Vec2<F64>, direction: Vec2<F64>) -> Hit? {
@@ -90,6 +116,8 @@ fn Piece.between(start: WallPoint, end: WallPoint, length_before: F64) -> Piece 
   Piece { middle, tangent, curvature, half_length }
 }
 
+fn Piece.end(self) -> F64 { @middle.along + @half_length }
+
 // The spot that's `offset` meters to the right of the piece's middle.
 fn Piece.spot_at(self, offset: F64) -> Spot {
   along = @middle.along + offset
@@ -128,6 +156,9 @@ fn Piece.crossings(self, origin: Vec2<F64>, direction: Vec2<F64>) -> [F64; 2] {
   a = @curvature * direction.length_squared() / 2.0
   b = @curvature * start.dot(direction) - direction.dot(@middle.normal)
   c = @curvature * start.length_squared() / 2.0 - start.dot(@middle.normal)
+
+  // Seen edge on, a straight piece hides nothing, and only rounding would say where a ray meets it.
+  if @curvature == 0.0 and c.abs() <= least_clearance { return [F64.infinity(); 2] }
 
   // This form of the quadratic formula stays exact when a is tiny or 0.
   q = -(b + (b * b - 4.0 * a * c).sqrt().copysign(b)) / 2.0

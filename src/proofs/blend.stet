@@ -88,7 +88,14 @@ proof fn has_light_everywhere(room: Room, picture: Picture, lux: F64) {
 
   prove every x in 0..picture.samples.side {
     every y in 0..picture.samples.side {
-      is_lit(room, picture.grid, 0.0, picture.samples.column + x, picture.samples.row + y)
+      is_lit(
+        room,
+        picture.grid,
+        0.0,
+        picture.samples.column + x,
+        picture.samples.row + y,
+        picture.face(room, x),
+      )
     }
   }
 }
