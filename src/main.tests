@@ -706,3 +706,35 @@ test "a picture between side walls is as bright from the left as from the right"
   expect report_of(between_side_walls(turned))
     == "{front_wall_place}\nBrightness: 121.4 lux, limited by a\n  a gives 100% of the light\n"
 }
+
+const screen_place = """
+  Picture:    4.00 m wide and 2.25 m high (16:9)
+  Left edge:  0.00 m along the wall, which is 4.00 m long
+  Lower edge: 1.00 m above the floor
+  """
+
+test "a weak projector stays on if an edge of the picture would be dim without it" {
+  projectors = [borrowed("a", -0.7), borrowed("edge", 4.2), borrowed("old", 0.0, 500.0)]
+  expect report_of(hall.Hall { ..halls.screen(projectors), least_percent: 10 }) == """
+    {screen_place}
+    Brightness: 224.0 lux, limited by a
+      a gives 80% of the light
+      edge gives 6% of the light, and stays on because the picture needs it
+      old gives 14% of the light
+
+    """
+}
+
+test "weak projectors go until just four fifths is left, and one that stays says what it gives then" {
+  stack = [("c", 360.0), ("a", 2040.0), ("d", 300.0), ("e", 300.0)]
+  projectors = stack.map(((name, lumens)) => borrowed(name, 0.0, lumens))
+  expect report_of(hall.Hall { ..halls.screen(projectors), least_percent: 15 }) == """
+    {screen_place}
+    Brightness: 153.6 lux, limited by a
+      c gives 15% of the light, and stays on because the picture needs it
+      a gives 85% of the light
+      d is switched off, since it would give under 15% of the light
+      e is switched off, since it would give under 15% of the light
+
+    """
+}
