@@ -92,6 +92,20 @@ pub proof fn dimmest_is_lit(room: Room, picture: Picture, least_lux: Lux, lux: F
   }
 }
 
+// Only a projector that reaches a sample has a share of it, so one that a pillar blocks has none.
+pub proof fn none_in_shadow(room: Room, picture: Picture, shares: [List<List<Int>>]) {
+  require is_fair_everywhere(room, picture, shares)
+  claim every x, column in shares {
+    every y, sample in column {
+      every at, projector in room.projectors {
+        if picture.sample(room, x, y) returns point {
+          if room.is_shadowed(projector, point.spot) returns true { sample[at] == 0 }
+        }
+      }
+    }
+  }
+}
+
 // The largest share that a projector with `most` lux for a point can take of a picture of `lux`.
 // It's rounded up, or the shares of the dimmest sample couldn't add up to the full total.
 fn limit(most: F64, lux: F64) -> Share {

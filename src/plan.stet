@@ -121,6 +121,7 @@ pub fn Plan.new(hall: Hall) -> Plan {
   room = if hall.least_percent == 0 { all_on } else { sparing.without_weak(hall, all_on, chosen) }
   blended = Blend(room, chosen)
   proof blend.dimmest_is_lit(room, chosen, hall.least_lux, blended.brightness.lux)
+  proof blend.none_in_shadow(room, chosen, blended.shares)
   Plan { blend: blended, room, picture: chosen }
 }
 
