@@ -115,6 +115,14 @@ pub fn Plan.new(hall: Hall) -> Plan {
     }
   }
 
+  // Switching off never costs more than a fifth of the brightness, beyond a billionth.
+  claim if succeeds and Room(hall) returns its_room {
+    if not result.room.projectors.all(projector => projector.is_on) {
+      with_all_on = Blend(its_room, result.picture).brightness.lux
+      not (result.blend.brightness.lux < with_all_on * 0.8 * (1.0 - 1e-9))
+    }
+  }
+
   all_on = Room(hall)
   grid = Grid(all_on.wall, hall.picture, hall.sample_spacing)
   chosen = picture.choose(all_on, grid, hall.least_lux)
