@@ -1,10 +1,7 @@
 # Notes
 
 ## Open questions
-- What should happen to a projector that's under `least_percent`, when the others can't take over its
-  share? It may be the only one that reaches an edge of the picture or a pillar's shadow, or the rest
-  may fall short of `least_lux`. Switching it off would break rules 1, 4 or 8, so for now it stays on,
-  with its usual line. The other way would be to switch it off and settle for a smaller picture.
+None.
 
 ## Rules that must always hold
 1. At every sampled point in the picture, the projectors' whole-number shares add up to the same
@@ -30,6 +27,7 @@
     plug changes nothing on the wall. In the rules above, its light reaches nothing.
 14. A projector that would give `least_percent` or more is never switched off.
 15. Where a picture ends at a corner, left or right, the wall beyond never dims it, except by a shadow.
+16. Switching off never costs more than a fifth of the brightness, beyond a billionth.
 
 ## Other rules
 - `least_lux` is a number from 0 to 1,000,000, and 0 if it's left out. Anything else is refused with
@@ -41,14 +39,16 @@
   the picture is very dim.
 - `least_percent` is a whole number from 0 to 20, written without a point, and 0 if it's left out.
   Anything else is refused with exit 2, and the message names the field.
-- A projector is switched off if, with every projector on, its line would print a percentage under
-  `least_percent`, and the picture stays fully lit without it. They're judged once. One that lights
-  none of the picture isn't switched off.
-- If only some of those can be spared, the lowest printed percentage goes first, and then the first
-  in the hall's list.
+- A projector is weak if, with every projector on, its line would print a percentage under
+  `least_percent`. They're judged once. One that lights none of the picture isn't weak.
+- The weak ones are tried in turn: the lowest printed percentage first, and then the first in the
+  hall's list. One is switched off if, without it and those already off, the picture is fully lit and
+  has four fifths of its unrounded brightness with every projector on, less a billionth.
+- Any other weak one says that it stays on because the picture needs it, with what it gives in the
+  end, even if that's now `least_percent` or more.
 - Switching off never moves or shrinks the picture. The brightness, the other lines, the warnings and
-  the previews are those of the projectors that stay on, so the picture may be dimmer, or get a dark
-  line between samples, which is warned of.
+  the previews are those of the projectors that stay on, so the picture may get a dark line between
+  samples, which is warned of.
 - A projector that's switched off keeps its place in the report and in the order of the grids' colors,
   and gets all its files.
 - Lit goes by samples. The report warns wherever no one projector lights all four corners of a cell

@@ -172,6 +172,7 @@ pub fn Blend.new(room: Room, picture: Picture) -> Blend {
   claim is_affordable(room, picture, result.shares, result.brightness.lux)
   claim is_dimmest_light(room, picture, result.brightness.lux)
   claim is_rightly_blamed(room, picture, result.brightness)
+  claim identical(result.brightness, brightest(room, picture))
 
   brightness = brightest(room, picture)
   proof has_light_everywhere(room, picture, brightness.lux)
@@ -266,7 +267,7 @@ fn bid(lux: F64, strength: fade.Strength) -> Weight {
   (lux * 100.0).to_int_clamped(1, 100_000_000) * strength
 }
 
-fn brightest(room: Room, picture: Picture) -> Brightness {
+pub fn brightest(room: Room, picture: Picture) -> Brightness {
   proved require picture.samples.side >= 1
   claim is_dimmest_light(room, picture, result.lux)
   claim is_rightly_blamed(room, picture, result)

@@ -136,6 +136,7 @@ pub spec fn Grid.spans(self, rectangle: Rectangle, square: Square) -> Bool {
 
 // The rectangle whose corners are the square's corner samples.
 pub fn Grid.rectangle(self, square: Square) -> Rectangle {
+  claim @spans(result, square)
   claim result.width * @proportions.high == result.height * @proportions.wide
   claim if square.side >= 2 { result.width > 0 and result.height > 0 }
 

@@ -681,7 +681,24 @@ test "a weak projector stays on if it alone lights an edge of the picture" with 
   projectors = [wide_angle("a", 0.05, 1200.0), wide_angle("b", 0.25, 120.0)]
   wide = hall.Hall { ..near_wall(projectors), picture: hall.Proportions { wide: 2, high: 1 } }
   expect report_of(wide).contains("  b gives 16% of the light\n")
-  expect_report(hall.Hall { ..wide, least_percent: 20 }, report_of(wide))
+  needed = "16% of the light, and stays on because the picture needs it"
+  expect_report(
+    hall.Hall { ..wide, least_percent: 20 },
+    report_of(wide).replace("16% of the light", needed),
+  )
+}
+
+test "the example needs its left projector, even if that's under least_percent" {
+  expect report_of(hall.Hall { ..hall.parse(halls.example_source), least_percent: 15 }) == """
+    Picture:    8.90 m wide and 2.97 m high (3:1)
+    Left edge:  1.34 m along the wall, which is 10.59 m long
+    Lower edge: 0.78 m above the floor
+    Brightness: 117.2 lux, limited by right
+      left gives 14% of the light, and stays on because the picture needs it
+      middle gives 46% of the light
+      right gives 39% of the light
+
+    """
 }
 
 fn between_side_walls(projector: hall.Projector) -> hall.Hall {

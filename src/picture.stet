@@ -75,7 +75,9 @@ pub spec fn is_fully_lit(room: Room, grid: Grid, least_lux: Lux, samples: Square
 
 pub fn choose(room: Room, grid: Grid, least_lux: Lux) -> Picture {
   claim if succeeds {
-    result.grid == grid and result.rectangle == grid.rectangle(result.samples)
+    result.grid == grid
+      and result.rectangle == grid.rectangle(result.samples)
+      and result.grid.spans(result.rectangle, result.samples)
   }
 
   claim if succeeds {

@@ -10,7 +10,9 @@ import ./sparing
 import ./square { Square }
 import ./wall { Wall }
 
-pub data Plan { room: Room, picture: Picture, blend: Blend }
+// `weak` lists the projectors that would give under least_percent with all of them on. Each is
+// either switched off or needed.
+pub data Plan { room: Room, picture: Picture, blend: Blend, weak: List<Int> }
 
 pub fn Plan.new(hall: Hall) -> Plan {
   // Every projector and every pillar is taken into account.
@@ -118,7 +120,7 @@ pub fn Plan.new(hall: Hall) -> Plan {
   // Switching off never costs more than a fifth of the brightness, beyond a billionth.
   claim if succeeds and Room(hall) returns its_room {
     if not result.room.projectors.all(projector => projector.is_on) {
-      with_all_on = Blend(its_room, result.picture).brightness.lux
+      with_all_on = blend.brightest(its_room, result.picture).lux
       not (result.blend.brightness.lux < with_all_on * 0.8 * (1.0 - 1e-9))
     }
   }
@@ -126,11 +128,14 @@ pub fn Plan.new(hall: Hall) -> Plan {
   all_on = Room(hall)
   grid = Grid(all_on.wall, hall.picture, hall.sample_spacing)
   chosen = picture.choose(all_on, grid, hall.least_lux)
-  room = if hall.least_percent == 0 { all_on } else { sparing.without_weak(hall, all_on, chosen) }
+  weak = sparing.find_weak(all_on, chosen, hall.least_percent)
+  room = sparing.without(weak, all_on, chosen, hall.least_lux)
   blended = Blend(room, chosen)
+  prove identical(blended.brightness.lux, blend.brightest(room, chosen).lux)
+  prove every projector in all_on.projectors { projector.is_on }
   proof blend.dimmest_is_lit(room, chosen, hall.least_lux, blended.brightness.lux)
   proof blend.none_in_shadow(room, chosen, blended.shares)
-  Plan { blend: blended, room, picture: chosen }
+  Plan { blend: blended, room, picture: chosen, weak }
 }
 
 // Where a photo of this size goes. The report and the frames both go by this.

@@ -84,6 +84,11 @@ fn contribution(hall: Hall, plan: Plan, projector: Int) -> Text {
   }
 
   percent = plan.blend.percent_from(projector)
-    else return "lights none of the picture, so check its position and aim"
-  "gives {percent}% of the light"
+  if plan.weak.has(projector) {
+    // No share at all is 0%, for one that's known to light the picture.
+    return "gives {percent else 0}% of the light, and stays on because the picture needs it"
+  }
+
+  given = percent else return "lights none of the picture, so check its position and aim"
+  "gives {given}% of the light"
 }

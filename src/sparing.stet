@@ -1,7 +1,7 @@
 // Switches off the projectors that hardly help, so far as the picture can spare them.
 import parallel
-import ./blend { Blend }
-import ./hall { Hall, LeastPercent, Lux }
+import ./blend { Blend, brightest }
+import ./hall { LeastPercent, Lux }
 import ./picture { Picture, is_fully_lit, is_lit }
 import ./room { Projector, Room }
 
@@ -20,33 +20,56 @@ pub spec fn is_same_but_for_switches(room: Room, other: Room) -> Bool {
     }
 }
 
-// They're all judged by what they give in `room`. The picture comes first, so a weak one stays on
-// if a sample would be unlit without it. If only some can go, the weakest go first.
-pub fn without_weak(hall: Hall, room: Room, picture: Picture) -> Room {
+// The projectors that give too little in `room`, with the weakest first.
+pub fn find_weak(room: Room, picture: Picture, least_percent: LeastPercent) -> List<Int> {
   proved require picture.samples.side >= 1
-  proved require is_fully_lit(room, picture.grid, hall.least_lux, picture.samples)
-  claim is_fully_lit(result, picture.grid, hall.least_lux, picture.samples)
-  claim is_same_but_for_switches(result, room)
-  claim every at, projector in result.projectors {
-    if room.projectors[at].is_on and not projector.is_on {
-      Blend(room, picture).percent_from(at) is some(given) and given < hall.least_percent
-    }
+  proved require is_fully_lit(room, picture.grid, 0.0, picture.samples)
+  claim every at in result {
+    0 <= at < room.projectors.size
+      and least_percent > 0
+      and Blend(room, picture).percent_from(at) is some(given)
+      and given < least_percent
   }
 
+  if least_percent == 0 { return [] }
   blend = Blend(room, picture)
   percents = List.filled_by(room.projectors.size, at => blend.percent_from(at))
-  weak =
-    List.filled_by(percents.size, at => at).filter(at => is_weak(percents[at], hall.least_percent))
+  weak = List.filled_by(percents.size, at => at).filter(at => is_weak(percents[at], least_percent))
+  weak.sorted_by(at => percents[at] else panic("a weak projector gives some light"))
+}
+
+// Tries the weak projectors in turn. The picture comes first, so one stays on if a sample would be
+// unlit without it, or the picture too dim.
+pub fn without(weak: [Int], room: Room, picture: Picture, least_lux: Lux) -> Room {
+  proved require picture.samples.side >= 1
+  proved require is_fully_lit(room, picture.grid, least_lux, picture.samples)
+  claim is_fully_lit(result, picture.grid, least_lux, picture.samples)
+  claim is_same_but_for_switches(result, room)
+  claim every at, projector in result.projectors {
+    if room.projectors[at].is_on and not projector.is_on { weak.has(at) }
+  }
+
+  claim if any at, projector in result.projectors { projector.is_on != room.projectors[at].is_on } {
+    not (brightest(result, picture).lux < brightest(room, picture).lux * 0.8 * (1.0 - 1e-9))
+  }
+
+  if weak.is_empty() { return room }
+  with_all_on = brightest(room, picture).lux
   var kept = room
-  for at in weak.sorted_by(at => percents[at] else panic("a weak projector gives some light")) {
-    invariant is_fully_lit(kept, picture.grid, hall.least_lux, picture.samples)
+  for at in weak {
+    invariant is_fully_lit(kept, picture.grid, least_lux, picture.samples)
+    invariant identical(kept, room) or not is_too_dim(brightest(kept, picture).lux, with_all_on)
 
     fewer = kept.switched_off(at)
-    if lights_all(fewer, picture, hall.least_lux) { kept = fewer }
+    if is_too_dim(brightest(fewer, picture).lux, with_all_on) { continue }
+    if lights_all(fewer, picture, least_lux) { kept = fewer }
   }
 
   kept
 }
+
+// Four fifths is enough. A billionth may be missing, since the optics round.
+fn is_too_dim(lux: F64, with_all_on: F64) -> Bool { lux < with_all_on * 0.8 * (1.0 - 1e-9) }
 
 fn lights_all(room: Room, picture: Picture, least_lux: Lux) -> Bool {
   claim result

@@ -1,7 +1,7 @@
 import vectors { vec2 }
 import ./frame
-import ./hall { Pillar, Proportions }
-import ./halls { Shape, flat, straight }
+import ./hall { Hall, Pillar, Proportions }
+import ./halls { Shape, borrowed, flat, straight }
 import ./image { Image }
 import ./mask
 import ./model { Model }
@@ -11,6 +11,8 @@ import ./plan { Plan }
 import ./preview
 import ./report
 import ./seams
+
+const needed = ", and stays on because the picture needs it"
 
 fn asking(least_percent: LeastPercent, described: Hall) -> Hall {
   Hall { ..described, least_percent }
@@ -33,7 +35,7 @@ test "it goes by the percentage that's printed" {
 }
 
 test "they're judged together, though one would give enough once the other is off" {
-  expect names_off(asking(20, stacked([180.0, 640.0, 180.0]))) == ["p0", "p2"]
+  expect names_off(asking(10, stacked([92.0, 816.0, 92.0]))) == ["p0", "p2"]
 }
 
 test "the picture is as bright as those that stay on can make it, down to least_lux" {
@@ -51,8 +53,21 @@ test "the picture is as bright as those that stay on can make it, down to least_
   }
 }
 
-test "if all are weak, the last of equals stays on" {
-  expect names_off(asking(20, stacked([200.0; 6]))) == ["p0", "p1", "p2", "p3", "p4"]
+test "if all are weak, the first of equals go, and together they cost no more than a fifth" {
+  expect names_off(asking(20, stacked([200.0; 6]))) == ["p0"]
+  expect names_off(asking(20, stacked([200.0; 10]))) == ["p0", "p1"]
+}
+
+test "four fifths of the unrounded brightness is enough, even if a billionth is missing" {
+  // These are 8 and twice 1 lux, so the last digits are far below what's printed.
+  expect names_off(asking(20, stacked([96.0 * (1.0 - 4.5e-9), 12.0, 12.0]))) == ["p1", "p2"]
+  expect names_off(asking(20, stacked([96.0 * (1.0 - 5.5e-9), 12.0, 12.0]))) == ["p1"]
+}
+
+test "a weak projector can still go after a weaker one had to stay" {
+  // Only `edge` and `old` light the picture's right edge.
+  projectors = [borrowed("a", -0.7), borrowed("edge", 4.2), borrowed("old", 0.0, 500.0)]
+  expect names_off(asking(15, halls.screen(projectors))) == ["old"]
 }
 
 test "a row of weak projectors that each have a stretch of their own all stay on" {
@@ -64,7 +79,8 @@ test "a row of weak projectors that each have a stretch of their own all stay on
   described = Hall { ..flat(row), picture: Proportions { wide: 10, high: 1 } }
   plan = Plan(described)
   expect every at in 0..7 { is_weak(plan.blend.percent_from(at), 20) }
-  expect report.describe(described, Plan(asking(20, described))) == report.describe(described, plan)
+  expect report.describe(described, Plan(asking(20, described)))
+    == report.describe(described, plan).replace("light\n", "light{needed}\n")
 }
 
 // The picture is a's whole image, and the weak ones light its shadow from the side.
@@ -76,8 +92,8 @@ fn shadowed(diameter: F64, weak: [hall.Projector]) -> Hall {
 
 test "of two weak projectors that fill a pillar's shadow, the stronger stays on" {
   expect names_off(shadowed(0.1, [straight("b", 1.05, 60.0)])).is_empty()
-  expect names_off(shadowed(0.1, [straight("b", 1.05, 60.0), straight("c", 1.05, 30.0)])) == ["c"]
-  expect names_off(shadowed(0.1, [straight("b", 1.05, 30.0), straight("c", 1.05, 60.0)])) == ["b"]
+  expect names_off(shadowed(0.1, [straight("b", 1.05, 60.0), straight("c", 1.05, 14.0)])) == ["c"]
+  expect names_off(shadowed(0.1, [straight("b", 1.05, 14.0), straight("c", 1.05, 60.0)])) == ["b"]
 }
 
 test "a shadow between samples is warned of, once the projector that filled it is off" {
@@ -110,15 +126,23 @@ fn printed_percents(described: Hall, plan: Plan) -> List<Int?> {
     .map(line => { (try line.cut_text(" gives ").1).cut('%').0.to_int() })
 }
 
-// Whether the model finds enough light at every sample of the picture.
-fn is_lit_in(model: Model, plan: Plan) -> Bool {
+// The light that the model finds at the picture's dimmest sample.
+fn brightness_in(model: Model, plan: Plan) -> F64 {
   (corner, side) = (plan.picture.corner(plan.room), plan.picture.samples.side)
-  every x in 0..side {
-    every y in 0..side {
-      lux = model.lux(corner + vec2(F64(100 * x), F64(40 * y)) / 1000.0)
-      lux > 0.0 and lux >= model.hall.least_lux
+  var least = F64.infinity()
+  for x in 0..side {
+    for y in 0..side {
+      least = min(least, model.lux(corner + vec2(F64(100 * x), F64(40 * y)) / 1000.0))
     }
   }
+
+  least
+}
+
+// Whether the picture is lit, and has four fifths of the brightness that it had.
+fn will_do(model: Model, plan: Plan, had: F64) -> Bool {
+  lux = brightness_in(model, plan)
+  lux > 0.0 and lux >= model.hall.least_lux and 5.0 * lux >= 4.0 * had
 }
 
 test "in crooked halls, just the weak ones that the model can do without are switched off" {
@@ -136,15 +160,18 @@ test "in crooked halls, just the weak ones that the model can do without are swi
 
       is_on = after.room.projectors.map(projector => projector.is_on)
       on = List.filled_by(5, at => at).filter(at => is_on[at]).map(at => today.projectors[at])
-      expect is_lit_in(Model(Hall { ..today, projectors: on }), after)
+      had = before.blend.brightness.lux
+      expect will_do(Model(Hall { ..today, projectors: on }), after, had)
+      lines = report.describe(today, after).lines()[4..].map(line => "{line}")
       for at, percent in printed_percents(today, before) {
         is_under = percent is some(printed) and printed < 20
+        expect lines[at].ends_with(needed) == (is_under and is_on[at])
         if not is_on[at] {
           expect is_under
           off_count += 1
         } else if is_under {
           rest = on.filter(projector => projector.name != today.projectors[at].name)
-          expect not is_lit_in(Model(Hall { ..today, projectors: rest }, spare: 0.005), after)
+          expect not will_do(Model(Hall { ..today, projectors: rest }, spare: 0.005), after, had)
           needed_count += 1
         }
       }
