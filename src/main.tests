@@ -755,3 +755,33 @@ test "weak projectors go until just four fifths is left, and one that stays says
 
     """
 }
+
+fn unplug_warning(name: Str) -> Text {
+  "Warning: frames from an earlier show may need {name}, so make the show again before you unplug it."
+}
+
+test "a run with no photos warns of a switched-off projector's frames, until the show is made again"
+    with scenarios {
+  set_time_limit(120s)
+  projectors = [borrowed("a", 0.0), borrowed("b", 3.5), borrowed("c", -4.2)]
+  lines = """
+    {screen_place}
+    Brightness: 192.0 lux, limited by a
+      a gives 100% of the light
+      b is switched off, since it would give under 15% of the light
+      c is switched off, since it would give under 15% of the light
+    """
+
+  with_hall(hall.Hall { ..halls.screen(projectors), least_percent: 15 }, () => {
+    dot = "P3 1 1 1 1 1 1"
+    for name in ["dot.ppm", "out/a/001.ppm", "out/b/001.ppm"] { write_file(name, dot) }
+    write_file("out/c/notes.txt", "Borrowed until Friday.\n")
+    expect run_command("hall.json out")
+      == CommandResult { stdout: "{lines}\n{unplug_warning("b")}\n" }
+    expect read_file("out/b/001.ppm") == dot
+
+    photo_line = "Photo 001:  2.25 m wide and 2.25 m high, 0% cut off, from dot.ppm"
+    expect run_command("hall.json out dot.ppm")
+      == CommandResult { stdout: "{lines}\n{photo_line}\n" }
+  })
+}
