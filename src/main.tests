@@ -785,3 +785,37 @@ test "a run with no photos warns of a switched-off projector's frames, until the
       == CommandResult { stdout: "{lines}\n{photo_line}\n" }
   })
 }
+
+type Owner = c | a | b
+type Number = Int where 1 <= it <= 3
+type PhotoCount = Int where 0 <= it <= 2
+
+// The picture is a's image, and c and b each light a sliver of it.
+fn with_two_off() -> hall.Hall {
+  projectors = [straight("c", -3.75), straight("a", 0.05), straight("b", 3.85)]
+  var described = hall.Hall { ..flat(projectors), least_percent: 20 }
+  described.wall.points = [-1.9, 2.0].map(x => hall.WallPoint { x, y: 6.0 })
+  described
+}
+
+test "whatever earlier shows left, a switched-off projector's frames are black or are warned of" (
+  earlier: List<(Owner, Number)>,
+  photo_count: PhotoCount,
+) with scenarios {
+  set_time_limit(120s)
+  black = concat(["P6\n160 120\n255\n", List.filled(3 * 160 * 120, u8(0))])
+  with_hall(with_two_off(), () => {
+    write_file("alps.ppm", alps)
+    for (owner, number) in earlier { write_file("out/{owner.name}/00{number}.ppm", tower) }
+    printed = run_command("hall.json out" + " alps.ppm".repeat(photo_count)).stdout
+    for name in ["b", "c"] {
+      expect printed.contains("  {name} is switched off")
+      is_warned = printed.contains(unplug_warning(name))
+        or printed.contains(leftover_warning("00{photo_count}"))
+      for number in 1..=3 {
+        left = read_file_bytes("out/{name}/00{number}.ppm") else continue
+        expect is_warned or left == black
+      }
+    }
+  })
+}
