@@ -23,11 +23,13 @@ None.
     photo.
 11. A photo is never stretched, and never loses more than `--crop` allows.
 12. Neither a photo nor the hall's file is ever overwritten.
-13. A projector that's reported as switched off has nothing but black in its files, so pulling its
-    plug changes nothing on the wall. In the rules above, its light reaches nothing.
+13. A projector that's reported as switched off has nothing but black in the files that the run
+    saves. In the rules above, its light reaches nothing.
 14. A projector that would give `least_percent` or more is never switched off.
 15. Where a picture ends at a corner, left or right, the wall beyond never dims it, except by a shadow.
 16. Switching off never costs more than a fifth of the brightness, beyond a billionth.
+17. Unplugging a switched-off projector changes no show in the folder, unless the report warns of old
+    frames.
 
 ## Other rules
 - `least_lux` is a number from 0 to 1,000,000, and 0 if it's left out. Anything else is refused with
@@ -99,4 +101,6 @@ None.
   projector's folder that is one gives exit 3.
 - A frame left from an earlier show is a file in a projector's folder that's named with three digits
   and `.ppm`, past the last photo's number. It's left alone, and is the report's first warning. Old
-  previews aren't warned of, and nor is anything in a run with no photos.
+  previews aren't warned of.
+- A run with no photos warns only of each switched-off projector whose folder has a frame, whatever
+  that holds, or can't be read. It leaves them alone. These are the first warnings, in the hall's order.

@@ -100,7 +100,10 @@ fn save_pictures(options: Options, described: hall.Hall, plan: Plan) {
 }
 
 fn save_show(options: Options, described: hall.Hall, plan: Plan) -> Show {
-  if options.photos.is_empty() { return Show {} }
+  if options.photos.is_empty() {
+    off = plan.room.projectors.filter(projector => not projector.is_on).map(each => each.name)
+    return Show { may_need: off.filter(name => may_have_frames(options, name)) }
+  }
 
   for projector in plan.room.projectors { io.make_folders(frames_folder(options, projector.name)) }
 
@@ -111,13 +114,20 @@ fn save_show(options: Options, described: hall.Hall, plan: Plan) -> Show {
     slides.push(Slide { name: file.text(), placement: plan.place(shown.pixels, options.crop) })
   }
 
-  has_leftovers = plan.room.projectors.any(projector => {
-    io.list(frames_folder(options, projector.name)).any(entry => {
-      entry.stat.kind is not :folder and show.is_frame_after(entry.name, slides.size)
-    })
-  })
-
+  has_leftovers =
+    plan.room.projectors.any(projector => has_frame_after(options, projector.name, slides.size))
   Show { slides, has_leftovers }
+}
+
+fn has_frame_after(options: Options, projector: Str, last: Int) -> Bool {
+  io.list(frames_folder(options, projector)).any(entry => {
+    entry.stat.kind is not :folder and show.is_frame_after(entry.name, last)
+  })
+}
+
+// A folder that can't be read, such as a link to another disk, may hold a show too.
+fn may_have_frames(options: Options, projector: Str) -> Bool {
+  has_frame_after(options, projector, 0) catch e { e.reason is not :missing | :not_folder }
 }
 
 fn save_slide(options: Options, described: hall.Hall, plan: Plan, number: Int, shown: Photo) {

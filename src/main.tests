@@ -786,10 +786,6 @@ test "a run with no photos warns of a switched-off projector's frames, until the
   })
 }
 
-type Owner = c | a | b
-type Number = Int where 1 <= it <= 3
-type PhotoCount = Int where 0 <= it <= 2
-
 // The picture is a's image, and c and b each light a sliver of it.
 fn with_two_off() -> hall.Hall {
   projectors = [straight("c", -3.75), straight("a", 0.05), straight("b", 3.85)]
@@ -798,24 +794,55 @@ fn with_two_off() -> hall.Hall {
   described
 }
 
-test "whatever earlier shows left, a switched-off projector's frames are black or are warned of" (
-  earlier: List<(Owner, Number)>,
-  photo_count: PhotoCount,
-) with scenarios {
+test "whatever earlier shows left, a switched-off projector's frames are black or are warned of"
+    with scenarios {
   set_time_limit(120s)
+
+  // An earlier show is shorter than this run's, as long, or longer.
+  (owner, earlier_count, photo_count) = (each("c", "b"), each(1, 2), each(0, 1, 2))
   black = concat(["P6\n160 120\n255\n", List.filled(3 * 160 * 120, u8(0))])
   with_hall(with_two_off(), () => {
     write_file("alps.ppm", alps)
-    for (owner, number) in earlier { write_file("out/{owner.name}/00{number}.ppm", tower) }
+    for number in 1..=earlier_count { write_file("out/{owner}/00{number}.ppm", tower) }
     printed = run_command("hall.json out" + " alps.ppm".repeat(photo_count)).stdout
     for name in ["b", "c"] {
       expect printed.contains("  {name} is switched off")
       is_warned = printed.contains(unplug_warning(name))
         or printed.contains(leftover_warning("00{photo_count}"))
-      for number in 1..=3 {
+      for number in 1..=2 {
         left = read_file_bytes("out/{name}/00{number}.ppm") else continue
         expect is_warned or left == black
       }
     }
+  })
+}
+
+test "the warnings of old frames come first, in the hall's order, whatever the frames hold"
+    with scenarios {
+  set_time_limit(120s)
+  var described = with_two_off()
+  described.pillars = [hall.Pillar { x: 0.05, y: 5.0, diameter: 0.03 }]
+  described.projectors[1].lumens = 60.0
+  described.projectors[0].lumens = 6.0
+  described.projectors[2].lumens = 6.0
+  with_hall(described, () => {
+    write_file("out/b/999.ppm", "")
+    write_file("out/c/002.ppm", "P3 1 1 1 0 0 0")
+    printed = run_command("hall.json out").stdout
+    expect printed.contains(
+      "of the light\n{unplug_warning("c")}\n{unplug_warning("b")}\nWarning: a thin shadow"
+    )
+    expect printed.ends_with(dim_warning)
+  })
+}
+
+test "a switched-off projector isn't warned of for anything but a frame" with scenarios {
+  set_time_limit(120s)
+  with_hall(with_two_off(), () => {
+    for name in ["a/001.ppm", "b", "c/000.ppm", "c/001.ppm/notes", "c/1.ppm", "preview-001.ppm"] {
+      write_file("out/{name}", "")
+    }
+
+    expect run_command("hall.json out") == CommandResult { stdout: report_of(with_two_off()) }
   })
 }

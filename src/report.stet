@@ -53,6 +53,12 @@ fn show_lines(plan: Plan, saved: Show) -> Text {
   var text = ""
   for at, slide in saved.slides { text.add(slide_line(plan, at + 1, slide)) }
 
+  for name in saved.may_need {
+    text.add(
+      "Warning: frames from an earlier show may need {name}, so make the show again before you unplug it.\n"
+    )
+  }
+
   if saved.has_leftovers {
     last = show.label(saved.slides.size)
     text.add("Warning: frames after {last} are left from an earlier show, so delete them.\n")

@@ -1,8 +1,9 @@
 // A show: the photos in their order, and the numbers that their files go by.
 import ./placement { Placement }
 
-// `has_leftovers` says whether a projector's folder has a frame that's past the last slide.
-pub data Show { slides: List<Slide> = [], has_leftovers: Bool = false }
+// `has_leftovers` says whether a projector's folder has a frame that's past the last slide. If
+// there are no slides, `may_need` names the projectors that are switched off but still have frames.
+pub data Show { slides: List<Slide> = [], has_leftovers: Bool = false, may_need: List<Text> = [] }
 
 // `name` is the photo's file, as it was given.
 pub data Slide { name: Text, placement: Placement }

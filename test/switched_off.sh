@@ -14,3 +14,10 @@ for kind in grid mask; do
   test "$(wc -c < "pictures/left-$kind.ppm")" -eq $((17 + 3 * 3840 * 2400))
   test "$(tr -d '\0' < "pictures/left-$kind.ppm" | wc -c)" -eq 17
 done
+
+# A folder that's a link out of FOLDER can't be read, so it may hold an earlier show.
+mkdir elsewhere linked
+ln -s ../elsewhere linked/left
+sed 's/"sample_spacing": 0.0017, //' hall.json > coarse.json
+"$PROGRAM" coarse.json linked > report
+grep -qF 'Warning: frames from an earlier show may need left,' report
