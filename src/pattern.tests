@@ -1,6 +1,7 @@
 import vectors { vec2 }
 import ./hall { Hall, Pillar, Proportions }
-import ./halls { flat, straight }
+import ./halls { borrowed, flat, straight }
+import ./model { Model }
 
 // On a picture of 12 by 6 meters, whose squares are a meter wide.
 fn shade_at(x: F64, y: F64, pixel_size: F64 = 0.005) -> F64 {
@@ -48,4 +49,28 @@ test "a projector that's switched off doesn't glow, on the wall or off it" {
   plan = Plan(flat([straight("a", 0.05), straight("b", 4.05)]))
   dark = draw(Plan { ..plan, room: plan.room.switched_off(1) }, 1)
   expect dark == Image.painted(dark.pixels, _ => gray(0.0))
+}
+
+// Halfway from the background's 77 to 255.
+fn is_bright(grid: Image, pixel: Vec2<F64>) -> Bool {
+  grid.color_at(pixel).max_abs_component() * 255.0 > 165.5
+}
+
+test "a side wall that's lit at a slant has all its upright lines" {
+  points = [(-1.0, 3.0), (-1.0, 6.0), (2.0, 6.0)]
+  hall = Hall {
+    ..halls.along(points, [borrowed("a", 0.0)]),
+    picture: Proportions { wide: 8, high: 3 },
+  }
+
+  plan = Plan(hall)
+  expect plan.blend.brightness.lux.is_near(32.0, 1e-6)
+
+  // The side wall has six of them, and those at 2.08 and 2.41 meters are the fourth and fifth.
+  (grid, size) = (draw(plan, 0), plan.picture.size())
+  for count in 2..8 {
+    along = plan.picture.corner(plan.room).x + size.x / 2.0 - F64(count) * size.y / 6.0
+    expect Model(hall).light(hall.projectors[0], vec2(along, 2.2)) is some(light)
+      and is_bright(grid, light.pixel)
+  }
 }
