@@ -1,6 +1,7 @@
+import math { tau }
 import vectors { vec2 }
 import ./hall { Hall, Pillar, Proportions }
-import ./halls { borrowed, flat, straight }
+import ./halls { Shape, borrowed, flat, straight }
 import ./model { Model }
 
 // On a picture of 12 by 6 meters, whose squares are a meter wide.
@@ -73,4 +74,141 @@ test "a side wall that's lit at a slant has all its upright lines" {
     expect Model(hall).light(hall.projectors[0], vec2(along, 2.2)) is some(light)
       and is_bright(grid, light.pixel)
   }
+}
+
+// The places along each line of the grid, in squares from the picture's middle. They're close
+// enough for squares of up to 150 pixels.
+fn lines_of(half: Vec2<F64>) -> List<List<Vec2<F64>>> {
+  mirrored = vec2(half.x, -half.y)
+  var ends: List<(Vec2<F64>, Vec2<F64>)> = [(-half, half), (-mirrored, mirrored)]
+  for x in crossings(half.x) { ends.push((vec2(x, -half.y), vec2(x, half.y))) }
+  for y in crossings(half.y) { ends.push((vec2(-half.x, y), vec2(half.x, y))) }
+
+  var lines = ends.map(((from, to)) => {
+    steps = ((to - from).length() * 200.0).to_int_clamped()
+    List.filled_by(steps + 1, at => from.mix(to, F64(at) / F64(steps)))
+  })
+
+  lines.push(List.filled_by(3201, at => {
+    angle = tau * F64(at) / 3200.0
+    vec2(angle.cos(), angle.sin()) * 2.5
+  }))
+
+  lines
+}
+
+// The border on either side, and each whole number between.
+fn crossings(half: F64) -> List<F64> {
+  last = (half - 1e-6).floor().to_int_clamped()
+  List.filled_by(2 * last + 1, at => F64(at - last)) + [1e-7 - half, half - 1e-7]
+}
+
+// Where the model finds a projector's grid. Its places are in squares from the picture's middle.
+data Throw { model: Model, projector: hall.Projector, middle: Vec2<F64>, square: F64 }
+
+fn Throw.pixel(self, place: Vec2<F64>) -> Vec2<F64>? {
+  @model.light(@projector, @middle + place * @square)?.pixel
+}
+
+// Whether a square is at least eight pixels each way, at a place.
+fn Throw.has_room(self, place: Vec2<F64>) -> Bool {
+  here = @pixel(place) else return false
+  [vec2(1e-5, 0.0), vec2(-1e-5, 0.0), vec2(0.0, 1e-5)].all(step => {
+    not (@pixel(place + step) is some(there) and (there - here).length() < 8e-5)
+  })
+}
+
+// The middles of the pixels that are within `reach` of a place, across and down.
+fn pixels_near(place: Vec2<F64>, reach: F64, pixels: hall.Pixels) -> List<Vec2<F64>> {
+  var near = List<Vec2<F64>>()
+  (from, to) =
+    (place.map(at => (at - reach - 0.5).ceil()), place.map(at => (at + reach - 0.5).floor()))
+  for x in from.x.to_int_clamped(0, pixels.width)..=to.x.to_int_clamped(-1, pixels.width - 1) {
+    for y in from.y.to_int_clamped(0, pixels.height)..=to.y.to_int_clamped(-1, pixels.height - 1) {
+      near.push(image.middle(x, y))
+    }
+  }
+
+  near
+}
+
+// Wherever the squares have room, each line has bright pixels within one of it all the way along,
+// which touch each other. No other pixel is brighter than the background.
+fn expect_true_lines(described: Hall, at: Int) {
+  plan = Plan(described)
+  (grid, size) = (draw(plan, at), plan.picture.size())
+  throw = Throw {
+    model: Model(described, spare: 0.005),
+    projector: described.projectors[at],
+    middle: plan.picture.corner(plan.room) + size / 2.0,
+    square: min(size.x, size.y) / 6.0,
+  }
+
+  half = size / throw.square / 2.0
+  var is_near = List.filled(grid.pixels.width * grid.pixels.height, false)
+  for line in lines_of(half) {
+    var before = List<Vec2<F64>>()
+    for place in line {
+      pixel = throw.pixel(place) else {
+        before.clear()
+        continue
+      }
+
+      bright = pixels_near(pixel, 1.0, grid.pixels).filter(near => is_bright(grid, near))
+      is_joined = before.is_empty()
+        or bright.any(near => before.any(other => (near - other).max_abs_component() <= 1.0))
+      expect (is_joined and not bright.is_empty()) or not throw.has_room(place)
+      before = bright
+      for near in pixels_near(pixel, 1.0, grid.pixels) { is_near[index_of(near, grid)] = true }
+    }
+  }
+
+  for pixel in pixels_near(vec2(0.0, 0.0), 1e6, grid.pixels) {
+    if is_near[index_of(pixel, grid)] or grid.color_at(pixel).max_abs_component() < 0.303 {
+      continue
+    }
+
+    landed = throw.model.landing(throw.projector, pixel) else continue
+    place = (landed - throw.middle) / throw.square
+
+    // In large squares, a bold line is a twentieth of one wide, which may be several pixels.
+    expect from_lines(place.abs(), half) < 0.04 or not throw.has_room(place)
+  }
+}
+
+fn index_of(pixel: Vec2<F64>, grid: Image) -> Int {
+  pixel.y.floor().to_int_clamped() * grid.pixels.width + pixel.x.floor().to_int_clamped()
+}
+
+fn from_lines(place: Vec2<F64>, half: Vec2<F64>) -> F64 {
+  across = min((place.x - place.x.round()).abs(), (place.x - half.x).abs())
+  up = min((place.y - place.y.round()).abs(), (place.y - half.y).abs())
+  min(min(across, up), min((place.length() - 2.5).abs(), place.cross(half).abs() / half.length()))
+}
+
+test "every line is unbroken and in its place, across corners, bumps and shadows" {
+  set_time_limit(120s)
+  expect_true_lines(halls.odd(each(Shape.all), each(1, 2)), each(0..3))
+}
+
+type Slant = Int where 0 <= it <= 20
+type Roll = Int where -12 <= it <= 12
+type Detail = Int where 10 <= it <= 40
+
+test "every line is unbroken and in its place, at any slant, roll and number of pixels" (
+  slant: Slant,
+  roll: Roll,
+  detail: Detail,
+) {
+  set_time_limit(120s)
+  points = [(-1.0 - F64(slant) / 10.0, 3.0), (-1.0, 6.0), (2.0, 6.0)]
+  projector = hall.Projector {
+    ..straight("a", 0.0),
+    aim: hall.Aim { roll: 7.5 * F64(roll) },
+    throw_ratio: 0.7,
+    pixels: hall.Pixels { width: 10 * detail, height: 9 * detail },
+  }
+
+  picture = Proportions { wide: 2, high: 1 }
+  expect_true_lines(Hall { ..halls.along(points, [projector]), picture, sample_spacing: 0.1 }, 0)
 }
