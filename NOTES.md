@@ -77,6 +77,9 @@ None.
 - With no `seat`, the preview is seen from in front of the picture's middle, as far back as its longer
   side. The seat moves aside or forward if the wall or a pillar hides much from there.
 - A projector that lights none of the picture is named in the report, and still gets its files.
+- Wherever a square of a grid is at least eight pixels each way, every line is unbroken, in its place
+  to within a pixel, and at least halfway from the background's value to the full color's. That goes
+  for the border, the diagonals and the circle too.
 - The grids are red, green, blue, yellow, magenta and cyan, in the projectors' order, and then repeat.
 - A wall that doubles back or crosses itself, or a `seat` behind the wall, is taken as entered.
 - An unknown field, a projector inside a pillar, and names that differ only in case are refused.

@@ -1,7 +1,9 @@
 // A projector's alignment grid: a pattern that's square on the wall, warped to fit its pixels.
-import vectors { Vec2, vec3 }
+import vectors { Vec2, vec2, vec3 }
 import ./image { Color, Image, gray }
 import ./plan { Plan }
+import ./room { Projector, Room, WallPoint }
+import ./wall { Spot }
 
 // The grid has this many squares along the picture's shorter side.
 const squares = 6.0
@@ -20,6 +22,25 @@ const tints: List<Color> = [
 const inside_glow = 0.3
 const outside_glow = 0.17
 
+// A line may run midway between two pixels. If it's this many pixels wide, it still gives them both
+// the faintest shade, which is over halfway from the glow to the full color.
+const least_width = 1.4
+const faintest = least_width / 2.0
+
+// The grid's lines that may be near a place. Of the upright and the level ones, that's the nearest.
+type Line = border | upright | level | rising | falling | circle
+
+// The grid around a place. That's in meters from the middle of a picture of this `size`, and so is
+// the `crossing` of the nearest upright and level lines.
+data Patch { place: Vec2<F64>, size: Vec2<F64>, square: F64, crossing: Vec2<F64> }
+
+// How far from a pixel the next one lands, in meters along the wall and up it. If the pixel
+// `is_last` before a shadow, or the edge of the wall or the image, it's how far that is.
+data Step { offset: Vec2<F64>, is_last: Bool = false }
+
+// The steps to a pixel's neighbors in its row, and to those in its column.
+type Steps = [[Step; 2]; 2]
+
 pub fn draw(plan: Plan, at: Int) -> Image {
   claim if not plan.room.projectors[at].is_on { result.is_black() }
 
@@ -33,39 +54,137 @@ pub fn draw(plan: Plan, at: Int) -> Image {
     }
 
     size = plan.picture.size()
-    tint * shade(
-      plan.picture.offset_of(plan.room, point) - size / 2.0,
-      size,
-      projector.pixel_size(point),
-    )
+    patch = Patch.around(plan.picture.offset_of(plan.room, point) - size / 2.0, size)
+
+    // Most pixels are far from any line, and are spared the time of following their neighbors.
+    beam = Beam { room: plan.room, projector, pixel, point }
+    if not patch.has_line_within(beam.reach()) { return tint * patch.glow() }
+    tint * patch.shade([
+      [beam.step(vec2(-1.0, 0.0)), beam.step(vec2(1.0, 0.0))],
+      [beam.step(vec2(0.0, -1.0)), beam.step(vec2(0.0, 1.0))],
+    ])
   })
 }
 
-// The pattern's brightness at a place, in meters from the middle of a picture of this size.
-fn shade(place: Vec2<F64>, size: Vec2<F64>, pixel_size: F64) -> F64 {
-  overhang = place.abs() - size / 2.0
-  past_border = max(overhang.x, overhang.y)
-  square = min(size.x, size.y) / squares
-  thin = square / 40.0
+// The light of one pixel, which lands at `point`.
+data Beam { room: read Room, projector: read Projector, pixel: Vec2<F64>, point: WallPoint }
 
-  border = stroke(past_border.abs(), 2.0 * thin, pixel_size)
-  if past_border > 0.0 { return max(outside_glow, border) }
-
-  from_lines = place.map(length => (length - (length / square).round() * square).abs())
-  from_axes = min(place.x.abs(), place.y.abs())
-
-  // Squares all look alike, so the diagonals give away a projector that's out by a whole one. The
-  // circle shows whether the picture is stretched.
-  from_diagonals = place.abs().cross(size).abs() / size.length()
-  from_circle = (place.length() - 2.5 * square).abs()
-
-  nearest = min(min(from_lines.x, from_lines.y), min(from_diagonals, from_circle))
-  bold = max(border, stroke(from_axes, 2.0 * thin, pixel_size))
-  max(max(bold, stroke(nearest, thin, pixel_size)), inside_glow)
+// The neighbors land within this many meters, even round a corner, where pixels may be far longer.
+fn Beam.reach(self) -> F64 {
+  (along, reach) = (@point.spot.along, @reach_on(@point.spot))
+  if @room.wall.corner_near(along, reach) is none { return reach }
+  (left, right) = (@room.wall.spot_at(along - reach), @room.wall.spot_at(along + reach))
+  max(reach, max(@reach_on(left), @reach_on(right)))
 }
 
-// How much of a pixel a line covers, at this distance from its middle. A line is never drawn
-// thinner than a pixel, or it would break up.
-fn stroke(distance: F64, width: F64, pixel_size: F64) -> F64 {
-  (0.5 + (max(width, pixel_size) / 2.0 - distance) / pixel_size).clamp(0.0, 1.0)
+// About two pixels, at a spot that's level with this one.
+fn Beam.reach_on(self, spot: Spot) -> F64 {
+  if not spot.faces(@projector.place()) { return 0.0 }
+  position = WallPoint { ..@point, spot }.position()
+  [first, second] = @projector.lens.pixel_sides(position, spot.normal)
+  1.5 * (first.length_squared() + second.length_squared()).sqrt()
+}
+
+// If the neighbor doesn't land on the same stretch of wall, it finds that stretch's edge by
+// halving.
+fn Beam.step(self, toward: Vec2<F64>) -> Step {
+  if @offset_to(toward) is some(offset) { return Step { offset } }
+
+  var part = 0.0, stride = 1.0, offset = vec2(0.0, 0.0)
+  for _ in 0..10 {
+    stride /= 2.0
+    if @offset_to(toward * (part + stride)) is some(further) {
+      (part, offset) = (part + stride, further)
+    }
+  }
+
+  Step { offset, is_last: true }
+}
+
+// It's none if the image has ended there, or its light misses the wall, or has jumped over a hidden
+// part of it.
+fn Beam.offset_to(self, shift: Vec2<F64>) -> Vec2<F64>? {
+  if @projector.lens.pixels_from_edge(@pixel + shift) < 0.0 { return none }
+  :wall(other) = @room.follow(@projector, @pixel + shift) else return none
+  offset = vec2(other.spot.along - @point.spot.along, other.height - @point.height)
+  if offset.x.abs() <= @reach_on(@point.spot) { return offset }
+
+  midway = @room.wall.spot_at(@point.spot.along + offset.x / 2.0)
+  if @room.has_clear_path(@projector, midway) { offset } else { none }
+}
+
+fn Patch.around(place: Vec2<F64>, size: Vec2<F64>) -> Patch {
+  square = min(size.x, size.y) / squares
+  Patch { place, size, square, crossing: place.map(length => (length / square).round() * square) }
+}
+
+// How far a place is from a line. It's negative on one side.
+fn Patch.distance(self, line: Line, place: Vec2<F64>) -> F64 {
+  match line {
+    :border => max(place.x.abs() - @size.x / 2.0, place.y.abs() - @size.y / 2.0)
+    :upright => place.x - @crossing.x
+    :level => place.y - @crossing.y
+    // Squares all look alike, so the diagonals give away a projector that's out by a whole one. The
+    // circle shows whether the picture is stretched.
+    :rising => place.cross(@size) / @size.length()
+    :falling => place.cross(vec2(@size.x, -@size.y)) / @size.length()
+    :circle => place.length() - 2.5 * @square
+  }
+}
+
+fn Patch.width(self, line: Line) -> F64 {
+  is_bold = line is :border
+    or (line is :upright and @crossing.x == 0.0)
+    or (line is :level and @crossing.y == 0.0)
+  @square / if is_bold { 20.0 } else { 40.0 }
+}
+
+fn Patch.is_outside(self) -> Bool { @distance(:border, @place) > 0.0 }
+
+fn Patch.glow(self) -> F64 {
+  if @is_outside() { outside_glow } else { inside_glow }
+}
+
+// The other lines stop at the border.
+fn Patch.has(self, line: Line) -> Bool { line is :border or not @is_outside() }
+
+fn Patch.has_line_within(self, reach: F64) -> Bool {
+  Line.all.any(line => @has(line) and @distance(line, @place).abs() < @width(line) / 2.0 + reach)
+}
+
+// The pattern's brightness, for a pixel whose neighbors are these steps away.
+fn Patch.shade(self, steps: Steps) -> F64 {
+  var shade = @glow()
+  for line in Line.all {
+    if @has(line) { shade = max(shade, @stroke(line, steps)) }
+  }
+
+  shade
+}
+
+// How much of a pixel a line covers. On a slanting wall a pixel is long one way, so its size is
+// measured toward the line, by how much nearer to that its neighbors land.
+fn Patch.stroke(self, line: Line, steps: Steps) -> F64 {
+  (signed, width) = (@distance(line, @place), @width(line))
+  (distance, side) = (signed.abs(), 1.0.copysign(signed))
+  var squared_size = 0.0, least = 0.0
+  for pair in steps {
+    var most = 0.0
+    for step in pair {
+      left = side * @distance(line, @place + step.offset)
+      most = max(most, distance - left)
+
+      // No pixel beyond can draw a line that runs along an edge. The step stops just short of it.
+      if step.is_last and left <= distance / 20.0 { least = faintest }
+    }
+
+    squared_size += most * most
+  }
+
+  pixel_size = squared_size.sqrt()
+  if pixel_size == 0.0 {
+    return if distance <= width / 2.0 { 1.0 } else { 0.0 }
+  }
+
+  (0.5 + (max(width, least_width * pixel_size) / 2.0 - distance) / pixel_size).clamp(least, 1.0)
 }

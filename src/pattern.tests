@@ -6,7 +6,11 @@ import ./model { Model }
 
 // On a picture of 12 by 6 meters, whose squares are a meter wide.
 fn shade_at(x: F64, y: F64, pixel_size: F64 = 0.005) -> F64 {
-  shade(vec2(x, y), vec2(12.0, 6.0), pixel_size)
+  (across, up) = (vec2(pixel_size, 0.0), vec2(0.0, pixel_size))
+  Patch.around(vec2(x, y), vec2(12.0, 6.0)).shade([
+    [Step { offset: -across }, Step { offset: across }],
+    [Step { offset: -up }, Step { offset: up }],
+  ])
 }
 
 test "the lines, the border, the diagonals and the circle are drawn" {
@@ -189,6 +193,15 @@ fn from_lines(place: Vec2<F64>, half: Vec2<F64>) -> F64 {
 test "every line is unbroken and in its place, across corners, bumps and shadows" {
   set_time_limit(120s)
   expect_true_lines(halls.odd(each(Shape.all), each(1, 2)), each(0..3))
+}
+
+test "every line is unbroken and in its place, far down a side wall" {
+  set_time_limit(120s)
+  points = [(-1.0, 3.0), (-1.0, 12.0), (3.0, 12.0)]
+  expect_true_lines(
+    Hall { ..halls.along(points, [borrowed("a", 0.0)]), picture: Proportions { wide: 8, high: 1 } },
+    0,
+  )
 }
 
 type Slant = Int where 0 <= it <= 20

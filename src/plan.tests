@@ -236,11 +236,12 @@ fn expect_grids_line_up(hall: Hall) {
       from_line = min((place.x - place.x.round()).abs(), (place.y - place.y.round()).abs())
       from_others = min((place.length() - 2.5).abs(), (place.y - 0.4 * place.x).abs())
 
-      // A line is never thinner than a pixel, and a pixel that only grazes the wall is large.
+      // A line is never thinner than a pixel, and a pixel that only grazes the wall is long.
       if min(from_line, from_others) > 0.1 and level >= 0.35 {
-        light = model.light(projector, landed) else panic("a pixel lights where it lands")
-        pixel_size = (lumens_per_pixel(projector) / light.lux).sqrt()
-        expect min(from_line, from_others) * (size.y / 6.0) < 0.75 * pixel_size
+        expect [vec2(1.0, 0.0), vec2(-1.0, 0.0), vec2(0.0, 1.0), vec2(0.0, -1.0)].any(step => {
+          model.landing(projector, pixel + step) is some(next)
+            and min(from_line, from_others) * (size.y / 6.0) < (next - landed).length()
+        })
       }
 
       // Only a pixel that passes within a pillar's margin may be black.
