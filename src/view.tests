@@ -1,5 +1,5 @@
-import ./hall { Position }
-import ./halls { flat, straight }
+import ./hall { Position, Proportions }
+import ./halls { borrowed, flat, straight }
 
 const pixels = Pixels { width: 200, height: 100 }
 
@@ -103,4 +103,59 @@ test "wherever a chimney, a niche or a pillar is, the usual seat sees most of th
   var described = with_chimney(F64(left) / 10.0, if is_niche { -0.5 } else { 0.5 })
   described.pillars = [Pillar { x: F64(pillar_x) / 10.0, y: F64(pillar_y) / -10.0, diameter: 0.5 }]
   expect part_seen(described) > 0.75
+}
+
+// The size of a photo's preview.
+const preview_pixels = Pixels { width: 1280, height: 512 }
+
+fn is_in_view(view: View, plan: Plan, offset: Vec2<F64>) -> Bool {
+  place = plan.picture.corner(plan.room) + offset
+  point = WallPoint { spot: plan.room.wall.spot_at(place.x), height: place.y }
+  view.camera.pixel_toward(point.position()) is not none
+}
+
+fn expect_whole_photo(hall: Hall) {
+  plan = Plan(hall)
+  (view, size) = (View(hall, plan, preview_pixels), plan.picture.size())
+  for across in [-0.75, 0.0, 0.75] {
+    for up in [0.0, size.y] {
+      expect is_in_view(view, plan, vec2(size.x / 2.0 + across * size.y, up))
+    }
+  }
+}
+
+fn borrowed_at(name: Str, x: F64, y: F64, z: F64) -> hall.Projector {
+  hall.Projector { ..borrowed(name, x), position: Position { x, y, z } }
+}
+
+test "the usual seat sees all of a 3:2 photo that's high on the wall" {
+  var high = halls.along([(-1.0, 6.0), (1.0, 6.0)], [borrowed_at("a", 0.0, 0.0, 7.5)])
+  high.wall = hall.WallShape { ..high.wall, bottom: 7.0, top: 8.125 }
+  expect_whole_photo(high)
+}
+
+// A picture of 12:1 on three walls.
+fn three_walls() -> Hall {
+  sides = [("l", 2.0), ("r", -2.0)].map(((name, x)) => hall.Projector {
+    ..borrowed_at(name, x, 4.0, 2.5),
+    aim: Aim { turn: -45.0 * x },
+    throw_ratio: 0.5,
+  })
+
+  points = [(-3.0, 0.0), (-3.0, 8.0), (3.0, 8.0), (3.0, 0.0)]
+  var room = halls.along(points, [borrowed_at("a", 0.0, 0.0, 2.5)] + sides)
+  room.wall = hall.WallShape { ..room.wall, bottom: 1.5, top: 3.3 }
+  Hall { ..room, picture: Proportions { wide: 12, high: 1 } }
+}
+
+test "a seat at the back of a room sees all of a 3:2 photo, though the picture is on three walls" {
+  expect_whole_photo(Hall {
+    ..three_walls(),
+    sample_spacing: 0.1,
+    seat: Position { x: 0.0, y: 0.0, z: 1.3 },
+  })
+}
+
+test "a front seat in the example sees all of a 3:2 photo" {
+  expect_whole_photo(Hall { ..halls.small_example(), seat: Position { x: 0.0, y: 5.0, z: 1.3 } })
 }
