@@ -159,3 +159,44 @@ test "a seat at the back of a room sees all of a 3:2 photo, though the picture i
 test "a front seat in the example sees all of a 3:2 photo" {
   expect_whole_photo(Hall { ..halls.small_example(), seat: Position { x: 0.0, y: 5.0, z: 1.3 } })
 }
+
+type Venue = example | three_walls | high | tall | coarse
+
+fn Venue.hall(self) -> Hall {
+  var plain = flat([straight("a", 0.05)])
+  match self {
+    :example => return halls.small_example()
+    :three_walls => return Hall { ..three_walls(), sample_spacing: 0.2 }
+    :high => {
+      plain.wall = hall.WallShape { ..plain.wall, bottom: 20.0, top: 24.0 }
+      plain.projectors[0].position.z = 22.0
+    }
+    :tall => plain.picture = Proportions { wide: 1, high: 3 }
+    :coarse => plain.sample_spacing = 1.0
+  }
+
+  plain
+}
+
+type Bearing = Int where -180 <= it <= 180
+type Doublings = Int where 0 <= it <= 12
+type EyeHeight = Int where -2 <= it <= 30
+
+// The seat is from one sample_spacing to a few hundred meters from the picture's middle.
+test "from any seat, the picture's middle is in view from bottom to top" (
+  venue: Venue,
+  seat: (Bearing, Doublings, EyeHeight)?,
+) {
+  var hall = venue.hall()
+  plan = Plan(hall)
+  size = plan.picture.size()
+  if seat is some((bearing, doublings, eye)) {
+    (angle, distance) = (F64(bearing).to_radians(), hall.sample_spacing * 1.6.powi(doublings))
+    middle = plan.room.wall.spot_at(plan.picture.corner(plan.room).x + size.x / 2.0)
+    place = middle.place + vec2(angle.sin(), -angle.cos()) * distance
+    hall.seat = Position { x: place.x, y: place.y, z: F64(eye) }
+  }
+
+  view = View(hall, plan, preview_pixels)
+  for up in [0.0, size.y] { expect is_in_view(view, plan, vec2(size.x / 2.0, up)) }
+}
