@@ -76,6 +76,8 @@ None.
   1,000,000 lux, which can't be entered.
 - With no `seat`, the preview is seen from in front of the picture's middle, as far back as its longer
   side. The seat moves aside or forward if the wall or a pillar hides much from there.
+- A preview shows the picture's middle from bottom to top, unless something hides it, and then as much
+  on either side as fits. It's at most about 135 degrees wide, unless the middle needs more.
 - A projector that lights none of the picture is named in the report, and still gets its files.
 - Wherever a square of a grid is at least eight pixels each way, every line is unbroken, in its place
   to within a pixel, and at least halfway from the background's value to the full color's. That goes

@@ -9,10 +9,14 @@ import ./wall { Spot }
 
 const seated_eye_height = 1.2
 
-// The view is never wider than about 135 degrees, even if that cuts off some of the picture.
+// The view is no wider than about 135 degrees, even if that cuts off the picture's ends. It's only
+// widened for a seat so near that the picture's middle wouldn't fit from bottom to top.
 const steepest_slope = 2.4
 
 pub data View { camera: Lens, pillars: List<Pillar> }
+
+// The slopes from the seat to some of the picture: how far aside it reaches, how low and how high.
+data Span { widest: F64, lowest: F64, highest: F64 }
 
 // Looks level from the seat toward the picture's middle, and zooms to fit the picture.
 pub fn View.new(hall: Hall, plan: Plan, pixels: Pixels) -> View {
@@ -23,26 +27,51 @@ pub fn View.new(hall: Hall, plan: Plan, pixels: Pixels) -> View {
   turn = toward.x.atan2(toward.y)
   forward = vec2(turn.sin(), turn.cos())
 
-  var widest = 0.0, lowest = steepest_slope, highest = -steepest_slope
-  for x in 0..=last {
-    for y in [0, last] {
-      path = plan.picture.sample(plan.room, x, y).position() - seat
-      depth = max(path.xy().dot(forward), 0.001)
-      slope = (vec2(path.xy().cross(forward), path.z) / depth).map(part => {
-        part.clamp(-steepest_slope, steepest_slope)
-      })
+  along = plan.picture.corner(plan.room).x + plan.picture.size().x / 2.0
+  center = Span.of(plan, plan.room.wall.spot_at(along), seat, forward)
+  columns = List.filled_by(last + 1, x => x).sorted_by(x => (2 * x - last).abs()).map(x => {
+    Span.of(plan, plan.picture.sample(plan.room, x, 0).spot, seat, forward)
+  })
 
-      (widest, lowest, highest) =
-        (max(widest, slope.x.abs()), min(lowest, slope.y), max(highest, slope.y))
-    }
-  }
+  var whole = center
+  for column in columns { whole = whole.joined(column) }
 
   // These are the view's size at a distance of 1, with some of the hall around the picture.
   shape = F64(pixels.width) / F64(pixels.height)
-  width = max(2.4 * widest, 1.35 * (highest - lowest) * shape).clamp(0.001, 2.0 * steepest_slope)
-  shift = (lowest + highest) / 2.0 / (width / shape)
+  most = max(2.0 * steepest_slope, 1.1 * center.height() * shape)
+  width = max(2.4 * whole.widest, 1.35 * whole.height() * shape).clamp(0.001, most)
+
+  // If it can't all be shown from bottom to top, what's nearest to the middle comes first.
+  var shown = center
+  for column in columns {
+    if 1.05 * shown.joined(column).height() <= width / shape { shown = shown.joined(column) }
+  }
+
+  shift = (shown.lowest + shown.highest) / 2.0 / (width / shape)
   camera = Lens(seat, Aim { turn: turn.to_degrees() }, pixels, 1.0 / width, shift)
   View { camera, pillars: hall.pillars }
+}
+
+// Of the picture from its bottom to its top, at one spot. One that's behind the seat is very steep.
+fn Span.of(plan: Plan, spot: Spot, seat: Vec3<F64>, forward: Vec2<F64>) -> Span {
+  path = spot.place - seat.xy()
+  depth = max(path.dot(forward), 1e-6)
+  bottom = plan.picture.corner(plan.room).y - seat.z
+  Span {
+    widest: path.cross(forward).abs() / depth,
+    lowest: bottom / depth,
+    highest: (bottom + plan.picture.size().y) / depth,
+  }
+}
+
+fn Span.height(self) -> F64 { @highest - @lowest }
+
+fn Span.joined(self, other: Span) -> Span {
+  Span {
+    widest: max(@widest, other.widest),
+    lowest: min(@lowest, other.lowest),
+    highest: max(@highest, other.highest),
+  }
 }
 
 // Out from the picture's middle by its longer side, the way that the picture faces as a whole. If
