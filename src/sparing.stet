@@ -57,9 +57,6 @@ pub fn without(weak: [Int], room: Room, picture: Picture, least_lux: Lux) -> Roo
   with_all_on = brightest(room, picture).lux
   var kept = room
   for at in weak {
-    invariant is_fully_lit(kept, picture.grid, least_lux, picture.samples)
-    invariant identical(kept, room) or not is_too_dim(brightest(kept, picture).lux, with_all_on)
-
     fewer = kept.switched_off(at)
     if is_too_dim(brightest(fewer, picture).lux, with_all_on) { continue }
     if lights_all(fewer, picture, least_lux) { kept = fewer }

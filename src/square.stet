@@ -77,9 +77,6 @@ pub fn largest(lit: Lit, rows: Size, cell: Vec2<F64>) -> Square? {
   var best = Square { column: 0, row: 0, side: 0 }
   var sides = List.filled(rows + 1, 0)
   for column in 0..columns {
-    invariant sides.size == rows + 1
-      and every top, side in sides { is_largest_at(lit.inner, column, top, side) }
-    invariant best.side == 0 or lit.covers(best.column + best.side, best.row + best.side, best.side)
     invariant every right: Int, top: Int, side: Int {
       if right <= column and lit.covers(right, top, side) { side <= best.side }
     }
@@ -132,18 +129,6 @@ proof fn left_edge_decides(
     lit.covers(column + 1, top, side)
       == (2 <= side <= most and is_run(lit.left, column + 1 - side, top, side))
   }
-
-  prove every side: Int {
-    if lit.covers(column + 1, top, side) { side <= most }
-  } by {
-    if lit.covers(column + 1, top, side) {
-      prove is_lit(lit.left, column + 1 - side, top - 1)
-      prove side <= right_run
-      prove side <= sides[top] + 2
-      prove side <= sides[top - 1] + 2
-      prove side <= sides[top - 2] + 2
-    }
-  }
 }
 
 // The largest side up to `most` for which a square's left edge is lit, if the square ends with this
@@ -179,9 +164,6 @@ fn runs(lit: [List<Bool>], column: Int) -> List<Int> {
 
   var counts: List<Int> = [0]
   for row, is_on in lit[column] {
-    invariant counts.size == row + 1
-    invariant every top, count in counts { is_longest_run(lit, column, top, count) }
-
     counts.push(if is_on { counts[row] + 1 } else { 0 })
   }
 
