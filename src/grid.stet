@@ -98,7 +98,13 @@ fn samples_along(length: F64, step: Int) -> Int {
 // A cell's width and height in meters.
 pub fn Grid.cell_size(self) -> Vec2<F64> { vec2(meters(@cell_width), meters(@cell_height)) }
 
-pub fn Grid.sample(self, wall: Wall, column: Int, row: Int, face: Face = :usual) -> WallPoint {
+pub inline fn Grid.sample(
+  self,
+  wall: Wall,
+  column: Int,
+  row: Int,
+  face: Face = :usual,
+) -> WallPoint {
   spec exact = F64(column * @cell_width) / 1e9
   claim if face is :usual { identical(result.spot, wall.spot_at(exact)) }
   claim if face is :after { identical(result.spot, wall.spot_starting(exact)) }

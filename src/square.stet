@@ -1,5 +1,6 @@
 // Finds the largest fully lit square of samples. The sampling grid's cells have the picture's
 // proportions, so on the wall that square is the largest picture.
+import parallel
 import vectors { Vec2, vec2 }
 
 // `side` by `side` samples, of which the lowest and leftmost is at `column` and `row`.
@@ -73,7 +74,7 @@ pub fn largest(lit: Lit, rows: Size, cell: Vec2<F64>) -> Square? {
   }
 
   columns = lit.inner.size
-  left_runs = List.filled_by(columns, column => runs(lit.left, column))
+  left_runs = parallel.filled_by(columns, column => runs(lit.left, column))
   var best = Square { column: 0, row: 0, side: 0 }
   var sides = List.filled(rows + 1, 0)
   for column in 0..columns {
@@ -97,6 +98,7 @@ pub fn largest(lit: Lit, rows: Size, cell: Vec2<F64>) -> Square? {
       inside = min(sides[top], min(sides[top - 1], sides[top - 2]))
       most = min(min(inside + 2, right_runs[top]), column + 1)
       proof left_edge_decides(lit, column, top, sides, right_runs[top], most)
+      if most < best.side { continue }
       side = side_to_left_edge(lit, left_runs, column, top, most) else continue
       found = Square { column: column + 1 - side, row: top - side, side }
       if side > best.side

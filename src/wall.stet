@@ -119,7 +119,7 @@ fn Piece.between(start: WallPoint, end: WallPoint, length_before: F64) -> Piece 
 fn Piece.end(self) -> F64 { @middle.along + @half_length }
 
 // The spot that's `offset` meters to the right of the piece's middle.
-fn Piece.spot_at(self, offset: F64) -> Spot {
+inline fn Piece.spot_at(self, offset: F64) -> Spot {
   along = @middle.along + offset
   if @curvature == 0.0 {
     return Spot { ..@middle, along, place: @middle.place + @tangent * offset }
