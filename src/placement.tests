@@ -20,6 +20,19 @@ test "half a percent is rounded up" {
   expect placed(201, 200, 1, 1, 100).percent_cut_off() == 0
 }
 
+test "a place is on the photo right up to each of its edges, and no further" {
+  // Each photo fills the picture one way, and takes up the middle half of it the other way.
+  (wide, tall) = (placed(2, 1, 1, 1, 0), placed(1, 2, 1, 1, 0))
+  expect wide.locate(vec2(0.5, 0.75)) == vec2(0.5, 0.0)
+  expect wide.locate(vec2(0.5, 0.25)) == vec2(0.5, 1.0)
+  expect tall.locate(vec2(0.25, 0.5)) == vec2(0.0, 0.5)
+  expect tall.locate(vec2(0.75, 0.5)) == vec2(1.0, 0.5)
+
+  beyond = each(0.25 - 1e-12, 0.75 + 1e-12)
+  expect wide.locate(vec2(0.5, beyond)) is none
+  expect tall.locate(vec2(beyond, 0.5)) is none
+}
+
 test "the most extreme shapes don't overflow" {
   expect placed(16_384, 1, 1, 1_000_000, 99).percent_cut_off() == 99
   expect placed(1, 16_384, 1_000_000, 1, 100).percent_cut_off() == 100
