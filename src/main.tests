@@ -4,7 +4,7 @@ import server/scenarios { CommandResult, read_file, read_file_bytes, run_command
 import ./halls { borrowed, flat, straight }
 
 // Runs a test's commands on a machine that has this hall in hall.json.
-fn with_hall(described: hall.Hall, scene: fn()) {
+pub fn with_hall(described: hall.Hall, scene: fn()) {
   scenarios.run(main, autostart: false, files: [("hall.json", json.encode(described))], scene)
 }
 
@@ -102,13 +102,13 @@ fn round_wall(least_lux: hall.Lux = 0.0) -> hall.Hall {
   }
 }
 
-fn expect_report(described: hall.Hall, report: Str) {
+pub fn expect_report(described: hall.Hall, report: Str) {
   with_hall(described, () => {
     expect run_command("hall.json out") == CommandResult { stdout: report }
   })
 }
 
-const dim_warning =
+pub const dim_warning =
   "Warning: the picture is very dim. Set least_lux for a smaller, brighter one, or add light.\n"
 
 test "it warns of a very dim picture" with scenarios {
@@ -230,13 +230,44 @@ test "it exits with 2 when least_lux is out of range" with scenarios {
   })
 }
 
+const too_many_samples = "the wall would have more than 25,000,000 samples, so raise sample_spacing"
+
 test "it exits with 2 if the hall can't be used" with scenarios {
   with_hall(hall.Hall { ..two_projectors(), sample_spacing: 0.001 }, () => {
-    expect run_command("hall.json out")
-      == refusal(2, "the wall would have more than 25,000,000 samples, so raise sample_spacing")
+    expect run_command("hall.json out") == refusal(2, too_many_samples)
     expect run_command("x out") == refusal(2, `"x": no such file or folder`)
     write_file("empty.json", "\{}")
     expect run_command("empty.json out") == refusal(2, `"wall": is needed`)
+  })
+}
+
+test "no picture fits on a wall whose points run from right to left" with scenarios {
+  with_hall(halls.along([(2.0, 6.0), (-2.0, 6.0)], [borrowed("a", 0.0)]), () => {
+    expect run_command("hall.json out") == refusal(1, nothing_fits)
+  })
+}
+
+test "it exits with 2 for a projector inside a pillar" with scenarios {
+  pillar = hall.Pillar { x: 0.1, y: 0.0, diameter: 0.4 }
+  with_hall(hall.Hall { ..halls.screen([borrowed("a", 0.0)]), pillars: [pillar] }, () => {
+    expect run_command("hall.json out") == refusal(2, "the projector a is inside a pillar")
+  })
+}
+
+test "it exits with 2 for a misspelled field" with scenarios {
+  pillar = hall.Pillar { x: 0.0, y: 3.0, diameter: 0.25 }
+  described = hall.Hall { ..halls.screen([borrowed("a", 0.0)]), pillars: [pillar] }
+  with_hall(described, () => {
+    write_file("hall.json", json.encode(described).replace("pillars", "pilars"))
+    expect run_command("hall.json out")
+      == refusal(2, "line 1: pilars isn't allowed here. Did you mean pillars?")
+  })
+}
+
+test "it exits with 2 for a long wall with samples a millimeter apart" with scenarios {
+  long = halls.along([(-10.0, 6.0), (10.0, 6.0)], [borrowed("a", 0.0)])
+  with_hall(hall.Hall { ..long, sample_spacing: 0.001 }, () => {
+    expect run_command("hall.json out") == refusal(2, too_many_samples)
   })
 }
 
@@ -724,7 +755,7 @@ test "a picture between side walls is as bright from the left as from the right"
     == "{front_wall_place}\nBrightness: 121.4 lux, limited by a\n  a gives 100% of the light\n"
 }
 
-const screen_place = """
+pub const screen_place = """
   Picture:    4.00 m wide and 2.25 m high (16:9)
   Left edge:  0.00 m along the wall, which is 4.00 m long
   Lower edge: 1.00 m above the floor
