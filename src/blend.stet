@@ -4,7 +4,7 @@ part proofs/blend
 import parallel
 import ./fade
 import ./hall { Lux }
-import ./picture { Picture, is_fully_lit, is_lit, lights_on }
+import ./picture { Picture, is_fully_lit }
 import ./room { Projector, Room, WallPoint }
 import ./shares { Share, Weight, full, share_within }
 
@@ -16,33 +16,22 @@ pub data Blend { shares: List<List<List<Int>>>, brightness: Brightness }
 // dimmest sample.
 pub data Brightness { lux: F64, limited_by: Int }
 
-// Whether these shares suit the sample at x and y.
-pub spec fn is_fair(room: Room, picture: Picture, x: Int, y: Int, shares: [Int]) -> Bool {
+// Whether these shares suit a sample.
+pub spec fn is_fair(room: Room, point: WallPoint, shares: [Int]) -> Bool {
   shares.size == room.projectors.size and shares.sum() == full and every at, share in shares {
-    share >= 0 and if share > 0 { picture.is_reached(room, room.projectors[at], x, y) }
+    share >= 0 and if share > 0 { room.reaches(room.projectors[at], point) }
   }
 }
 
 pub spec fn is_fair_everywhere(room: Room, picture: Picture, shares: [List<List<Int>>]) -> Bool {
   shares.size == picture.samples.side and every x, column in shares {
     column.size == picture.samples.side
-      and every y, sample in column { is_fair(room, picture, x, y, sample) }
+      and every y, sample in column { is_fair(room, picture.sample(room, x, y), sample) }
   }
 }
 
-// The lux that each projector's full white puts on the sample at x and y.
-fn lights_at(room: Room, picture: Picture, x: Int, y: Int) -> List<F64> {
-  lights_on(
-    room,
-    picture.grid,
-    picture.samples.column + x,
-    picture.samples.row + y,
-    picture.face(room, x),
-  )
-}
-
-fn total_at(room: Room, picture: Picture, x: Int, y: Int) -> F64 {
-  lights_at(room, picture, x, y).sum()
+inline fn total_at(room: Room, picture: Picture, x: Int, y: Int) -> F64 {
+  room.lights_on(picture.sample(room, x, y)).sum()
 }
 
 // Whether this is all the light that gets to the picture's dimmest sample. However the light is
@@ -63,7 +52,7 @@ pub spec fn is_rightly_blamed(room: Room, picture: Picture, brightness: Brightne
   0 <= brightness.limited_by < room.projectors.size and any x in 0..picture.samples.side {
     any y in 0..picture.samples.side {
       identical(brightness.lux, total_at(room, picture, x, y))
-        and gives_most(lights_at(room, picture, x, y), brightness.limited_by)
+        and gives_most(room.lights_on(picture.sample(room, x, y)), brightness.limited_by)
     }
   }
 }
@@ -79,16 +68,7 @@ pub proof fn dimmest_is_lit(room: Room, picture: Picture, least_lux: Lux, lux: F
   claim if least_lux > 0.0 { lux >= least_lux * (1.0 - 1e-9) }
 
   prove every x in 0..picture.samples.side {
-    every y in 0..picture.samples.side {
-      is_lit(
-        room,
-        picture.grid,
-        least_lux,
-        picture.samples.column + x,
-        picture.samples.row + y,
-        picture.face(room, x),
-      )
-    }
+    every y in 0..picture.samples.side { room.is_lit(picture.sample(room, x, y), least_lux) }
   }
 }
 
@@ -118,10 +98,9 @@ fn limit(most: F64, lux: F64) -> Share {
   if most < lux { (most / lux * F64(full)).ceil().to_int_clamped(1, full) } else { full }
 }
 
-fn limits_at(room: Room, picture: Picture, x: Int, y: Int, lux: F64) -> List<Share> {
-  point = picture.sample(room, x, y)
+fn limits_at(room: Room, point: WallPoint, lux: F64) -> List<Share> {
   room.projectors.map(projector => {
-    if picture.is_reached(room, projector, x, y) { limit(projector.lux_on(point), lux) } else { 0 }
+    if room.reaches(projector, point) { limit(projector.lux_on(point), lux) } else { 0 }
   })
 }
 
@@ -135,20 +114,19 @@ fn with_room(take limits: List<Share>, lux: F64) -> List<Share> {
   limits.map(most => if most > 0 { full } else { 0 })
 }
 
-spec fn needs_lifting(room: Room, picture: Picture, x: Int, y: Int, lux: F64) -> Bool {
-  not is_ordinary(lux) and limits_at(room, picture, x, y, lux).sum() < full
+spec fn needs_lifting(room: Room, point: WallPoint, lux: F64) -> Bool {
+  not is_ordinary(lux) and limits_at(room, point, lux).sum() < full
 }
 
-// Whether some projector reaches the sample, and all of them together have this many lux for it.
-spec fn has_light(room: Room, picture: Picture, x: Int, y: Int, lux: F64) -> Bool {
-  (any projector in room.projectors { picture.is_reached(room, projector, x, y) })
-    and not (lux > total_at(room, picture, x, y))
+// Whether some projector reaches a sample, and all of them together have this many lux for it.
+spec fn has_light(room: Room, point: WallPoint, lux: F64) -> Bool {
+  room.is_reached(point) and not (lux > room.lights_on(point).sum())
 }
 
-spec fn can_give(room: Room, picture: Picture, x: Int, y: Int, shares: [Int], lux: F64) -> Bool {
+spec fn can_give(room: Room, point: WallPoint, shares: [Int], lux: F64) -> Bool {
   shares.size <= room.projectors.size and every at, share in shares {
-    if share > 0 and not needs_lifting(room, picture, x, y, lux) {
-      share <= limit(room.projectors[at].lux_on(picture.sample(room, x, y)), lux)
+    if share > 0 and not needs_lifting(room, point, lux) {
+      share <= limit(room.projectors[at].lux_on(point), lux)
     }
   }
 }
@@ -161,13 +139,13 @@ pub spec fn is_affordable(
   lux: F64,
 ) -> Bool {
   every x, column in shares {
-    every y, sample in column { can_give(room, picture, x, y, sample, lux) }
+    every y, sample in column { can_give(room, picture.sample(room, x, y), sample, lux) }
   }
 }
 
 pub fn Blend.new(room: Room, picture: Picture) -> Blend {
   proved require picture.samples.side >= 1
-  proved require is_fully_lit(room, picture.grid, 0.0, picture.samples)
+  proved require picture.is_fully_reached(room)
   claim is_fair_everywhere(room, picture, result.shares)
   claim is_affordable(room, picture, result.shares, result.brightness.lux)
   claim is_dimmest_light(room, picture, result.brightness.lux)
@@ -221,40 +199,34 @@ fn column_shares(
   fades: [List<List<fade.Strength>>],
   lux: F64,
 ) -> List<List<Int>> {
-  proved require every y in 0..picture.samples.side { has_light(room, picture, x, y, lux) }
+  proved require every y in 0..picture.samples.side {
+    has_light(room, picture.sample(room, x, y), lux)
+  }
+
   claim result.size == picture.samples.side
   claim every y, sample in result {
-    is_fair(room, picture, x, y, sample) and can_give(room, picture, x, y, sample, lux)
+    is_fair(room, picture.sample(room, x, y), sample)
+      and can_give(room, picture.sample(room, x, y), sample, lux)
   }
 
   List.filled_by(picture.samples.side, y => {
-    shares_at(room, picture, x, y, fades.map(strengths => strengths[x][y]), lux)
+    shares_at(room, picture.sample(room, x, y), fades.map(strengths => strengths[x][y]), lux)
   })
 }
 
 // A projector bids in proportion to the light that it can put on the sample, so that away from
 // their edges all of them work equally hard. Where one fades out and the rest lack the light to
 // make a picture of `lux`, it fades later.
-fn shares_at(
-  room: Room,
-  picture: Picture,
-  x: Int,
-  y: Int,
-  strengths: [fade.Strength],
-  lux: F64,
-) -> List<Int> {
-  proved require has_light(room, picture, x, y, lux)
-  claim is_fair(room, picture, x, y, result) and can_give(room, picture, x, y, result, lux)
+fn shares_at(room: Room, point: WallPoint, strengths: [fade.Strength], lux: F64) -> List<Int> {
+  proved require has_light(room, point, lux)
+  claim is_fair(room, point, result) and can_give(room, point, result, lux)
 
-  point = picture.sample(room, x, y)
   weights: List<Weight> = List.filled_by(room.projectors.size, at => {
     bid(room.projectors[at].lux_on(point), strengths[at])
   })
 
-  limits = limits_at(room, picture, x, y, lux)
-  proof if is_ordinary(lux) {
-    limits_leave_room(limits, lights_at(room, picture, x, y), lux)
-  }
+  limits = limits_at(room, point, lux)
+  proof if is_ordinary(lux) { limits_leave_room(limits, room.lights_on(point), lux) }
 
   share_within(weights, with_room(limits, lux))
 }
@@ -275,8 +247,8 @@ pub fn brightest(room: Room, picture: Picture) -> Brightness {
   side = picture.samples.side
   totals = parallel.filled_by(side, x => List.filled_by(side, y => total_at(room, picture, x, y)))
   (x, y) = find_least(totals)
-  limited_by =
-    lights_at(room, picture, x, y).find_max_by(lux => lux) else panic("a hall has a projector")
+  limited_by = room.lights_on(picture.sample(room, x, y)).find_max_by(lux => lux)
+    else panic("a hall has a projector")
   Brightness { lux: totals[x][y], limited_by }
 }
 

@@ -1,5 +1,8 @@
 // The sampling grid, laid out on the wall as if that were unrolled flat. Its cells have the
 // picture's proportions, so any square of samples spans a rectangle that has them exactly.
+//
+// A sample is a point on the wall. Only this module works out where one is, from its `column` and
+// `row` on the whole grid, or from its `x` and `y` in a square of samples.
 import vectors { Vec2, vec2 }
 import ./hall { Length, Proportions }
 import ./room { WallPoint }
@@ -125,10 +128,14 @@ pub fn Grid.is_at_corner(self, wall: Wall, column: Int) -> Bool {
   wall.corner_near(meters(column * @cell_width), corner_reach) is not none
 }
 
-// The face that a column of a picture's samples is on.
-pub fn Grid.face(self, wall: Wall, samples: Square, column: Int) -> Face {
-  if column == samples.column and @is_at_corner(wall, column) { return :after }
-  if column - samples.column == samples.side - 1 and @is_at_corner(wall, column) { return :before }
+// The sample that's x to the right of a square's lower left corner, and y above it.
+pub inline fn Grid.sample_in(self, wall: Wall, square: Square, x: Int, y: Int) -> WallPoint {
+  @sample(wall, square.column + x, square.row + y, @face(wall, square, x))
+}
+
+fn Grid.face(self, wall: Wall, square: Square, x: Int) -> Face {
+  if x == 0 and @is_at_corner(wall, square.column + x) { return :after }
+  if x == square.side - 1 and @is_at_corner(wall, square.column + x) { return :before }
   :usual
 }
 

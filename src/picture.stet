@@ -3,7 +3,7 @@ import parallel
 import vectors { Vec2, vec2 }
 import ./grid { Face, Grid, Rectangle, meters }
 import ./hall { Lux }
-import ./room { Projector, Room, WallPoint }
+import ./room { Room, WallPoint }
 import ./square { Lit, Square }
 
 pub data Picture { grid: Grid, samples: Square, rectangle: Rectangle }
@@ -18,59 +18,21 @@ NothingFits is Shown {
   }
 }
 
-pub fn reaches(
-  room: Room,
-  grid: Grid,
-  projector: Projector,
-  column: Int,
-  row: Int,
-  face: Face,
-) -> Bool {
-  room.pixel_lighting(projector, grid.sample(room.wall, column, row, face)) is not none
-}
-
-// The lux that each projector's full white puts on a sample.
-pub fn lights_on(room: Room, grid: Grid, column: Int, row: Int, face: Face) -> List<F64> {
-  claim result.size == room.projectors.size
-  claim every at, projector in room.projectors {
-    if reaches(room, grid, projector, column, row, face) {
-      identical(result[at], projector.lux_on(grid.sample(room.wall, column, row, face)))
-    } else {
-      result[at] == 0.0
-    }
-  }
-
-  point = grid.sample(room.wall, column, row, face)
-  room.projectors.map(projector => {
-    if room.pixel_lighting(projector, point) is none { 0.0 } else { projector.lux_on(point) }
-  })
-}
-
-// A billionth may be missing, since the optics may work out an exact 100 as 99.999999999999.
-fn is_enough(lux: F64, least_lux: Lux) -> Bool { lux >= least_lux * (1.0 - 1e-9) }
-
-pub fn is_lit(room: Room, grid: Grid, least_lux: Lux, column: Int, row: Int, face: Face) -> Bool {
-  // No sample that has the light is passed over, and none that lacks it is lit.
-  claim result
-    == ((any projector in room.projectors { reaches(room, grid, projector, column, row, face) })
-      and if least_lux > 0.0 {
-        lights_on(room, grid, column, row, face).sum() >= least_lux * (1.0 - 1e-9)
-      })
-
-  // A hall with no least_lux is spared the time of adding up the light.
-  room.projectors.any(projector => reaches(room, grid, projector, column, row, face))
-    and (least_lux == 0.0 or is_enough(lights_on(room, grid, column, row, face).sum(), least_lux))
-}
-
 // Whether these samples are all on the wall, and lit.
 pub spec fn is_fully_lit(room: Room, grid: Grid, least_lux: Lux, samples: Square) -> Bool {
-  every column in samples.column..samples.column + samples.side {
-    every row in samples.row..samples.row + samples.side {
-      0 <= column < grid.columns
-        and 0 <= row < grid.rows
-        and is_lit(room, grid, least_lux, column, row, grid.face(room.wall, samples, column))
+  every x in 0..samples.side {
+    every y in 0..samples.side {
+      0 <= samples.column + x < grid.columns
+        and 0 <= samples.row + y < grid.rows
+        and room.is_lit(grid.sample_in(room.wall, samples, x, y), least_lux)
     }
   }
+}
+
+// Whether some projector reaches each of the picture's samples, however dimly. With a least_lux of
+// 0, that's all that it takes to light one.
+pub spec fn Picture.is_fully_reached(self, room: Room) -> Bool {
+  is_fully_lit(room, @grid, 0.0, @samples)
 }
 
 pub fn choose(room: Room, grid: Grid, least_lux: Lux) -> Picture {
@@ -92,7 +54,7 @@ pub fn choose(room: Room, grid: Grid, least_lux: Lux) -> Picture {
   }
 
   inner = parallel.filled_by(grid.columns, column => {
-    List.filled_by(grid.rows, row => is_lit(room, grid, least_lux, column, row, :usual))
+    List.filled_by(grid.rows, row => room.is_lit(grid.sample(room.wall, column, row), least_lux))
   })
 
   left = with_corners_on(room, grid, least_lux, inner, :after)
@@ -120,7 +82,7 @@ fn with_corners_on(
   claim every column, samples in result {
     if grid.is_at_corner(room.wall, column) {
       samples.size == grid.rows and every row, is_on in samples {
-        is_on == is_lit(room, grid, least_lux, column, row, face)
+        is_on == room.is_lit(grid.sample(room.wall, column, row, face), least_lux)
       }
     } else {
       samples == lit[column]
@@ -129,7 +91,10 @@ fn with_corners_on(
 
   parallel.filled_by(lit.size, column => {
     if not grid.is_at_corner(room.wall, column) { return lit[column] }
-    List.filled_by(grid.rows, row => is_lit(room, grid, least_lux, column, row, face))
+    List.filled_by(
+      grid.rows,
+      row => room.is_lit(grid.sample(room.wall, column, row, face), least_lux),
+    )
   })
 }
 
@@ -141,17 +106,10 @@ pub fn Picture.corner(self, room: Room) -> Vec2<F64> {
   vec2(meters(@rectangle.left), room.wall.bottom + meters(@rectangle.bottom))
 }
 
-pub fn Picture.face(self, room: Room, x: Int) -> Face {
-  @grid.face(room.wall, @samples, @samples.column + x)
-}
-
-// The sample that's x to the right of the picture's lower left corner, and y above it.
-pub fn Picture.sample(self, room: Room, x: Int, y: Int) -> WallPoint {
-  @grid.sample(room.wall, @samples.column + x, @samples.row + y, @face(room, x))
-}
-
-pub fn Picture.is_reached(self, room: Room, projector: Projector, x: Int, y: Int) -> Bool {
-  reaches(room, @grid, projector, @samples.column + x, @samples.row + y, @face(room, x))
+// The sample that's x to the right of the picture's lower left corner, and y above it. It's inline
+// so that the prover sees the very samples that `is_fully_lit` is about.
+pub inline fn Picture.sample(self, room: Room, x: Int, y: Int) -> WallPoint {
+  @grid.sample_in(room.wall, @samples, x, y)
 }
 
 // Where a point is, in meters to the right of the picture's lower left corner and above it.

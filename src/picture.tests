@@ -85,7 +85,9 @@ test "no equally large picture is nearer to the wall's middle" {
   for column in 0..=grid.columns - side {
     for row in 0..=grid.rows - side {
       if every x in 0..side {
-        every y in 0..side { is_lit(room, grid, 0.0, column + x, row + y, :usual) }
+        every y in 0..side {
+          room.is_lit(grid.sample(room.wall, column + x, row + y), 0.0)
+        }
       } {
         samples = Square { column, row, side }
         other = Picture { grid, samples, rectangle: grid.rectangle(samples) }

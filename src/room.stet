@@ -1,6 +1,6 @@
 // Puts the wall, the pillars and the projectors together, and says where light goes.
 import vectors { Vec2, Vec3 }
-import ./hall { Hall }
+import ./hall { Hall, Lux }
 import ./lens { Lens }
 import ./shadows { Disc, Point }
 import ./wall { Spot, Wall }
@@ -74,6 +74,46 @@ pub fn Room.pixel_lighting(self, projector: Projector, point: WallPoint) -> Vec2
   pixel = try projector.lens.pixel_toward(point.position())
   if @has_clear_path(projector, point.spot) { pixel } else { none }
 }
+
+pub fn Room.reaches(self, projector: Projector, point: WallPoint) -> Bool {
+  @pixel_lighting(projector, point) is not none
+}
+
+// Whether any light at all gets to a point.
+pub fn Room.is_reached(self, point: WallPoint) -> Bool {
+  claim result == any projector in @projectors { @reaches(projector, point) }
+
+  @projectors.any(projector => @reaches(projector, point))
+}
+
+// The lux that each projector's full white puts on a point.
+pub fn Room.lights_on(self, point: WallPoint) -> List<F64> {
+  claim result.size == @projectors.size
+  claim every at, projector in @projectors {
+    if @reaches(projector, point) {
+      identical(result[at], projector.lux_on(point))
+    } else {
+      result[at] == 0.0
+    }
+  }
+
+  @projectors.map(projector => {
+    if @reaches(projector, point) { projector.lux_on(point) } else { 0.0 }
+  })
+}
+
+pub fn Room.is_lit(self, point: WallPoint, least_lux: Lux) -> Bool {
+  // No point that has the light is passed over, and none that lacks it is lit.
+  claim result
+    == ((any projector in @projectors { @reaches(projector, point) })
+      and if least_lux > 0.0 { @lights_on(point).sum() >= least_lux * (1.0 - 1e-9) })
+
+  // A hall with no least_lux is spared the time of adding up the light.
+  @is_reached(point) and (least_lux == 0.0 or is_enough(@lights_on(point).sum(), least_lux))
+}
+
+// A billionth may be missing, since the optics may work out an exact 100 as 99.999999999999.
+fn is_enough(lux: F64, least_lux: Lux) -> Bool { lux >= least_lux * (1.0 - 1e-9) }
 
 // Follows the ray through a place in the projector's image.
 pub fn Room.follow(self, projector: Projector, pixel: Vec2<F64>) -> Landing {

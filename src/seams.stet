@@ -48,7 +48,7 @@ fn is_seam(room: Room, picture: Picture, x: Int) -> Bool {
   any y in 0..picture.samples.side - 1 {
     corners = [(x, y), (x + 1, y), (x, y + 1), (x + 1, y + 1)]
     not unshadowed.any(projector => {
-      corners.all(((column, row)) => picture.is_reached(room, projector, column, row))
+      corners.all(((column, row)) => room.reaches(projector, picture.sample(room, column, row)))
     })
   }
 }

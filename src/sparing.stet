@@ -2,7 +2,7 @@
 import parallel
 import ./blend { Blend, brightest }
 import ./hall { LeastPercent, Lux }
-import ./picture { Picture, is_fully_lit, is_lit }
+import ./picture { Picture, is_fully_lit }
 import ./room { Projector, Room }
 
 // One that lights none of the picture isn't weak, since that's probably a mistake in its aim.
@@ -23,7 +23,7 @@ pub spec fn is_same_but_for_switches(room: Room, other: Room) -> Bool {
 // The projectors that give too little in `room`, with the weakest first.
 pub fn find_weak(room: Room, picture: Picture, least_percent: LeastPercent) -> List<Int> {
   proved require picture.samples.side >= 1
-  proved require is_fully_lit(room, picture.grid, 0.0, picture.samples)
+  proved require picture.is_fully_reached(room)
   claim every at in result {
     0 <= at < room.projectors.size
       and least_percent > 0
@@ -69,47 +69,14 @@ pub fn without(weak: [Int], room: Room, picture: Picture, least_lux: Lux) -> Roo
 fn is_too_dim(lux: F64, with_all_on: F64) -> Bool { lux < with_all_on * 0.8 * (1.0 - 1e-9) }
 
 fn lights_all(room: Room, picture: Picture, least_lux: Lux) -> Bool {
-  claim result
-    == every column in picture.samples.column..picture.samples.column + picture.samples.side {
-      every row in picture.samples.row..picture.samples.row + picture.samples.side {
-        is_lit(
-          room,
-          picture.grid,
-          least_lux,
-          column,
-          row,
-          picture.grid.face(room.wall, picture.samples, column),
-        )
-      }
-    }
-
-  samples = picture.samples
-  lit = parallel.filled_by(samples.side, x => {
-    List.filled_by(
-      samples.side,
-      y => is_lit(
-        room,
-        picture.grid,
-        least_lux,
-        samples.column + x,
-        samples.row + y,
-        picture.face(room, x),
-      ),
-    )
-  })
-
-  prove every column in samples.column..samples.column + samples.side {
-    every row in samples.row..samples.row + samples.side {
-      lit[column - samples.column][row - samples.row] == is_lit(
-        room,
-        picture.grid,
-        least_lux,
-        column,
-        row,
-        picture.grid.face(room.wall, samples, column),
-      )
-    }
+  claim result == every x in 0..picture.samples.side {
+    every y in 0..picture.samples.side { room.is_lit(picture.sample(room, x, y), least_lux) }
   }
+
+  side = picture.samples.side
+  lit = parallel.filled_by(side, x => {
+    List.filled_by(side, y => room.is_lit(picture.sample(room, x, y), least_lux))
+  })
 
   lit.all(column => not column.has(false))
 }

@@ -80,22 +80,8 @@ proof fn both_positive(count: Int, light: F64, most: F64, lux: F64) {
 }
 
 proof fn has_light_everywhere(room: Room, picture: Picture, lux: F64) {
-  require is_fully_lit(room, picture.grid, 0.0, picture.samples)
-  require is_dimmest_light(room, picture, lux)
+  require picture.is_fully_reached(room), is_dimmest_light(room, picture, lux)
   claim every x in 0..picture.samples.side {
-    every y in 0..picture.samples.side { has_light(room, picture, x, y, lux) }
-  }
-
-  prove every x in 0..picture.samples.side {
-    every y in 0..picture.samples.side {
-      is_lit(
-        room,
-        picture.grid,
-        0.0,
-        picture.samples.column + x,
-        picture.samples.row + y,
-        picture.face(room, x),
-      )
-    }
+    every y in 0..picture.samples.side { has_light(room, picture.sample(room, x, y), lux) }
   }
 }
