@@ -7,7 +7,7 @@ import vectors { Vec2, vec2 }
 import ./hall { Length, Proportions }
 import ./room { WallPoint }
 import ./square { Square }
-import ./wall { Wall, corner_reach }
+import ./wall { Face, Wall, corner_reach }
 
 // This many samples take a few gigabytes. A real hall needs about a hundredth of them.
 const max_samples = 25_000_000
@@ -28,10 +28,6 @@ pub type Grid {
 
 // A part of the unrolled wall, in nanometers from the first sample.
 pub data Rectangle { left: Int, bottom: Int, width: Int, height: Int }
-
-// A sample at a corner is on two faces of the wall, which get different light. On a picture's left
-// edge it counts as being `after` the corner, and on its right edge `before` it.
-pub type Face = usual | after | before
 
 pub data TooManySamples {}
 
@@ -114,13 +110,7 @@ pub inline fn Grid.sample(
   claim if face is :before { identical(result.spot, wall.spot_ending(exact)) }
   claim identical(result.height, wall.bottom + F64(row * @cell_height) / 1e9)
 
-  along = meters(column * @cell_width)
-  spot = match face {
-    :usual => wall.spot_at(along)
-    :after => wall.spot_starting(along)
-    :before => wall.spot_ending(along)
-  }
-
+  spot = wall.spot_on(face, meters(column * @cell_width))
   WallPoint { spot, height: wall.bottom + meters(row * @cell_height) }
 }
 

@@ -1,10 +1,11 @@
 // Chooses where on the wall the picture goes.
 import parallel
 import vectors { Vec2, vec2 }
-import ./grid { Face, Grid, Rectangle, meters }
+import ./grid { Grid, Rectangle, meters }
 import ./hall { Lux }
 import ./room { Room, WallPoint }
 import ./square { Lit, Square }
+import ./wall { Face }
 
 pub data Picture { grid: Grid, samples: Square, rectangle: Rectangle }
 

@@ -4,6 +4,7 @@ import parallel
 import ./grid { meters }
 import ./picture { Picture }
 import ./room { Room }
+import ./wall { Face, Spot }
 
 // Shadows are looked for this many nanometers apart. A pillar's is always several times as wide.
 const probe_spacing = 1_000_000
@@ -34,15 +35,7 @@ pub fn find(room: Room, picture: Picture) -> List<Stretch> {
 // This is about the cells between the picture's columns x and x + 1.
 fn is_seam(room: Room, picture: Picture, x: Int) -> Bool {
   // Shadows are upright, so one look across serves for all of them.
-  width = picture.grid.cell_width
-  left = picture.rectangle.left + x * width
-  right_edge = picture.rectangle.left + picture.rectangle.width
-  spots = List.filled_by(width / probe_spacing, at => {
-    along = left + (at + 1) * probe_spacing
-    is_last = along + probe_spacing > right_edge
-    if is_last { room.wall.spot_ending(meters(along)) } else { room.wall.spot_at(meters(along)) }
-  })
-
+  spots = probes(room, picture, x)
   unshadowed =
     room.projectors.filter(projector => spots.all(spot => room.has_clear_path(projector, spot)))
   any y in 0..picture.samples.side - 1 {
@@ -51,4 +44,20 @@ fn is_seam(room: Room, picture: Picture, x: Int) -> Bool {
       corners.all(((column, row)) => room.reaches(projector, picture.sample(room, column, row)))
     })
   }
+}
+
+// The spots to look for shadows at, from just past the picture's column x up to the next one.
+fn probes(room: Room, picture: Picture, x: Int) -> List<Spot> {
+  width = picture.grid.cell_width
+  List.filled_by(width / probe_spacing, at => {
+    offset = x * width + (at + 1) * probe_spacing
+    room.wall.spot_on(probe_face(picture, offset), meters(picture.rectangle.left + offset))
+  })
+}
+
+// The picture's last probe stands for its right edge, so it's on the same face as the samples
+// there. Otherwise a side wall that's just beyond the picture could pass for a shadow in it. The
+// left edge needs no such care, since the first probe is too far from it to be at a corner with it.
+fn probe_face(picture: Picture, offset: Int) -> Face {
+  if picture.rectangle.width - offset < probe_spacing { :before } else { :usual }
 }

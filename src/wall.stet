@@ -23,6 +23,11 @@ pub type Wall {
 // A place on the wall, `along` meters from its left end. `normal` points toward the audience.
 pub data Spot { along: F64, place: Vec2<F64>, normal: Vec2<F64> }
 
+// A place at a corner is on two faces of the wall, which get different light. On a picture's left
+// edge it counts as being `after` the corner, and on its right edge `before` it. The `usual` face
+// is whichever one rounding puts it on.
+pub type Face = usual | after | before
+
 // A ray meets the wall at `origin + direction * reach`, perhaps from behind.
 pub data Hit { reach: F64, spot: Spot }
 
@@ -49,6 +54,14 @@ pub fn Wall.spot_at(self, along: F64) -> Spot {
   // The right end may round to just past the last piece.
   piece = @pieces[min(before, @pieces.size - 1)]
   piece.spot_at(along - piece.middle.along)
+}
+
+pub inline fn Wall.spot_on(self, face: Face, along: F64) -> Spot {
+  match face {
+    :usual => @spot_at(along)
+    :after => @spot_starting(along)
+    :before => @spot_ending(along)
+  }
 }
 
 // The left end of a stretch of the wall. At a corner, it's on the piece that the stretch is on.
