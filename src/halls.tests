@@ -28,6 +28,14 @@ pub fn straight(name: Str, x: F64, lumens: F64 = 1200.0) -> Projector {
   }
 }
 
+// The flat wall with a square picture. The projectors stand 5 cm higher, so that the edges of their
+// images fall between rows of samples.
+pub fn square(projectors: [Projector], least_lux: hall.Lux = 0.0) -> Hall {
+  var described = flat(projectors)
+  for at in 0..projectors.size { described.projectors[at].position.z += 0.05 }
+  Hall { ..described, picture: Proportions { wide: 1, high: 1 }, least_lux }
+}
+
 // A wall through these points, from 1 to 3.25 meters up, with samples at the usual spacing.
 pub fn along(points: [(F64, F64)], projectors: [Projector]) -> Hall {
   corners: List<WallPoint> = points.map(((x, y)) => WallPoint { x, y })
@@ -41,6 +49,20 @@ pub fn screen(projectors: [Projector]) -> Hall { along([(-2.0, 6.0), (2.0, 6.0)]
 pub fn borrowed(name: Str, x: F64, lumens: F64 = 3000.0) -> Projector {
   pixels = Pixels { width: 1280, height: 800 }
   Projector { ..straight(name, x, lumens), throw_ratio: 1.2, pixels }
+}
+
+// Half of a round column, whose sides the light only grazes.
+pub fn round_wall(least_lux: hall.Lux = 0.0) -> Hall {
+  points: List<WallPoint> = [
+    WallPoint { x: -3.0, y: 8.0 },
+    WallPoint { x: 3.0, y: 8.0, bulge: -3.0 },
+  ]
+  Hall {
+    ..square([Projector { ..straight("a", 0.0, 3000.0), throw_ratio: 1.0 }], least_lux),
+    wall: WallShape { points, bottom: 0.5, top: 3.5 },
+    picture: Proportions { wide: 3, high: 1 },
+    sample_spacing: 0.06,
+  }
 }
 
 // The example, with a coarser grid and fewer pixels, so that tests run quickly.

@@ -1,7 +1,7 @@
 // These tests run the real main on a simulated machine.
 import json
 import server/scenarios { CommandResult, read_file, read_file_bytes, run_command, write_file }
-import ./halls { borrowed, flat, straight }
+import ./halls { borrowed, flat, round_wall, square, straight }
 
 // Runs a test's commands on a machine that has this hall in hall.json.
 pub fn with_hall(described: hall.Hall, scene: fn()) {
@@ -70,38 +70,6 @@ test "it exits with 1 if no picture fits" with scenarios {
   })
 }
 
-// A projector of 400 by 300 pixels, whose image is as wide as it's far away.
-fn wide_angle(name: Str, x: F64, lumens: F64) -> hall.Projector {
-  hall.Projector {
-    ..straight(name, x, lumens),
-    position: hall.Position { x, y: 0.0, z: 2.05 },
-    throw_ratio: 1.0,
-    pixels: hall.Pixels { width: 400, height: 300 },
-  }
-}
-
-// A flat wall that's 4 meters ahead, for a square picture.
-fn near_wall(projectors: [hall.Projector], least_lux: hall.Lux = 0.0) -> hall.Hall {
-  var described = flat(projectors)
-  described.wall.points = [-5.0, 5.0].map(x => hall.WallPoint { x, y: 4.0 })
-  hall.Hall { ..described, picture: hall.Proportions { wide: 1, high: 1 }, least_lux }
-}
-
-// Half of a round column, whose sides the light only grazes.
-fn round_wall(least_lux: hall.Lux = 0.0) -> hall.Hall {
-  points: List<hall.WallPoint> = [
-    hall.WallPoint { x: -3.0, y: 8.0 },
-    hall.WallPoint { x: 3.0, y: 8.0, bulge: -3.0 },
-  ]
-  hall.Hall {
-    ..flat([wide_angle("a", 0.0, 3000.0)]),
-    wall: hall.WallShape { points, bottom: 0.5, top: 3.5 },
-    picture: hall.Proportions { wide: 3, high: 1 },
-    sample_spacing: 0.06,
-    least_lux,
-  }
-}
-
 pub fn expect_report(described: hall.Hall, report: Str) {
   with_hall(described, () => {
     expect run_command("hall.json out") == CommandResult { stdout: report }
@@ -153,25 +121,20 @@ test "least_lux trades width for brightness, and isn't what the picture is turne
 }
 
 test "projectors that are too weak alone make up least_lux together" with scenarios {
-  expect_report(
-    near_wall([wide_angle("a", -0.85, 840.0), wide_angle("b", 0.85, 600.0)], 100.0),
-    """
-      Picture:    2.20 m wide and 2.20 m high (1:1)
-      Left edge:  3.90 m along the wall, which is 10.00 m long
-      Lower edge: 0.90 m above the floor
-      Brightness: 120.0 lux, limited by a
-        a gives 58% of the light
-        b gives 42% of the light
+  expect_report(square([straight("a", -0.85, 840.0), straight("b", 0.85, 600.0)], 100.0), """
+    Picture:    2.20 m wide and 2.20 m high (1:1)
+    Left edge:  3.90 m along the wall, which is 10.00 m long
+    Lower edge: 0.90 m above the floor
+    Brightness: 120.0 lux, limited by a
+      a gives 58% of the light
+      b gives 42% of the light
 
-      """,
-  )
+    """)
 }
 
 test "a projector that has just least_lux lights its whole image" with scenarios {
-  expect_report(near_wall([wide_angle("a", 0.05, 1200.0)], least_lux: 100.0), """
-    Picture:    2.90 m wide and 2.90 m high (1:1)
-    Left edge:  3.50 m along the wall, which is 10.00 m long
-    Lower edge: 0.60 m above the floor
+  expect_report(square([straight("a", 0.05)], least_lux: 100.0), """
+    {square_place}
     Brightness: 100.0 lux, limited by a
       a gives 100% of the light
 
@@ -181,14 +144,15 @@ test "a projector that has just least_lux lights its whole image" with scenarios
 test "it's limited by the projector that puts the most light on the dimmest sample" with scenarios {
   // The near one is listed first, and is the brighter at the bottom of the picture.
   near = hall.Projector {
-    ..wide_angle("near", 0.0, 1200.0),
-    position: hall.Position { x: 0.0, y: 2.5, z: 0.5 },
+    ..straight("near", 0.0),
+    position: hall.Position { x: 0.0, y: 4.5, z: 0.5 },
     aim: hall.Aim { tilt: 40.0 },
     throw_ratio: 0.4,
   }
 
-  points: List<hall.WallPoint> = [-1.0, 1.0].map(x => hall.WallPoint { x, y: 4.0 })
-  var described = near_wall([near, wide_angle("far", 0.05, 1200.0)])
+  points: List<hall.WallPoint> = [-1.0, 1.0].map(x => hall.WallPoint { x, y: 6.0 })
+  var described = square([straight("far", 0.05)])
+  described.projectors.insert(0, near)
   described.wall = hall.WallShape { points, bottom: 1.0, top: 3.0 }
   expect_report(described, """
     Picture:    2.00 m wide and 2.00 m high (1:1)
@@ -202,11 +166,9 @@ test "it's limited by the projector that puts the most light on the dimmest samp
 }
 
 test "a projector that has under a hundredth of the light still takes its share" with scenarios {
-  pair = [wide_angle("a", 0.05, 1190.4), wide_angle("b", 0.05, 9.6)]
-  expect_report(near_wall(pair, least_lux: each(0.0, 100.0)), """
-    Picture:    2.90 m wide and 2.90 m high (1:1)
-    Left edge:  3.50 m along the wall, which is 10.00 m long
-    Lower edge: 0.60 m above the floor
+  pair = [straight("a", 0.05, 1190.4), straight("b", 0.05, 9.6)]
+  expect_report(square(pair, least_lux: each(0.0, 100.0)), """
+    {square_place}
     Brightness: 100.0 lux, limited by a
       a gives 99% of the light
       b gives 1% of the light
@@ -215,14 +177,14 @@ test "a projector that has under a hundredth of the light still takes its share"
 }
 
 test "if no picture has least_lux, it suggests lowering that, and saves nothing" with scenarios {
-  with_hall(near_wall([wide_angle("a", 0.05, 1200.0)], least_lux: 100.1), () => {
+  with_hall(square([straight("a", 0.05)], least_lux: 100.1), () => {
     expect run_command("hall.json out") == refusal(1, "{nothing_fits}, or lower least_lux")
     for name in ["a-grid", "a-mask", "preview"] { expect read_file_bytes("out/{name}.ppm") is none }
   })
 }
 
 test "it exits with 2 when least_lux is out of range" with scenarios {
-  described = near_wall([wide_angle("a", 0.05, 1200.0)], least_lux: 7.0)
+  described = square([straight("a", 0.05)], least_lux: 7.0)
   with_hall(described, () => {
     write_file("hall.json", json.encode(described).replace(`"least_lux":7`, `"least_lux":-1`))
     expect run_command("hall.json out")
@@ -369,17 +331,17 @@ const alps = "P3\n3 2\n255\n0 0 127  127 0 127  255 0 127\n0 255 127  127 255 12
 const tower = "P3\n2 3\n255\n0 0 127  255 0 127\n0 127 127  255 127 127\n0 255 127  255 255 127\n"
 const lake = "P6\n# the first pixel is 10, 32, 35\n2 1\n127\n\n #~~~"
 
-fn square_hall(least_lux: hall.Lux = 0.0) -> hall.Hall {
-  near_wall([wide_angle("a", 0.05, 1200.0)], least_lux)
+fn lone_projector(least_lux: hall.Lux = 0.0) -> hall.Hall {
+  square([straight("a", 0.05)], least_lux)
 }
 
-const square_report = """
+const square_place = """
   Picture:    2.90 m wide and 2.90 m high (1:1)
   Left edge:  3.50 m along the wall, which is 10.00 m long
   Lower edge: 0.60 m above the floor
-  Brightness: 100.0 lux, limited by a
-    a gives 100% of the light
   """
+
+const square_light = "Brightness: 100.0 lux, limited by a\n  a gives 100% of the light"
 
 test "each photo gets a line in the report, in the order given" with scenarios {
   set_time_limit(120s)
@@ -422,14 +384,15 @@ test "--crop enlarges a photo until it covers the picture, or has lost that much
     """
 
   expected = """
-    {square_report}
+    {square_place}
+    {square_light}
     Photo 001:  2.90 m wide and 2.42 m high, 40% cut off, from trip/lake.ppm
     Photo 002:  2.90 m wide and 2.90 m high, 33% cut off, from trip/tower.ppm
     Photo 003:  2.90 m wide and 2.90 m high, 0% cut off, from trip/dot.ppm
 
     """
 
-  with_hall(square_hall(), () => {
+  with_hall(lone_projector(), () => {
     write_file("trip/lake.ppm", lake)
     write_file("trip/tower.ppm", scanned)
     write_file("trip/dot.ppm", "P3 1 1 1 1 1 1")
@@ -458,7 +421,7 @@ test "each projector's folder gets its own frame of each photo, and the preview 
 }
 
 test "a bad photo gives exit 2 even if no picture fits, and nothing is saved" with scenarios {
-  with_hall(square_hall(least_lux: each(0.0, 100.1)), () => {
+  with_hall(lone_projector(least_lux: each(0.0, 100.1)), () => {
     write_file("good.ppm", alps)
     write_file("short.ppm", "P6\n2 2\n255\nabcdefghijk")
     write_file("bright.ppm", "P3\n1 1\n255\n0 256 0\n")
@@ -475,7 +438,7 @@ test "a bad photo gives exit 2 even if no picture fits, and nothing is saved" wi
 }
 
 test "it exits with 2 unless --crop is a whole number from 0 to 100" with scenarios {
-  with_hall(square_hall(), () => {
+  with_hall(lone_projector(), () => {
     write_file("alps.ppm", alps)
     for crop in ["101", "-1", "5.5", "1e1", "0x10", "1_0", "40%", "some"] {
       result = run_command("--crop {crop} hall.json out alps.ppm")
@@ -485,7 +448,7 @@ test "it exits with 2 unless --crop is a whole number from 0 to 100" with scenar
 }
 
 test "it takes up to 999 photos" with scenarios {
-  with_hall(square_hall(least_lux: 100.1), () => {
+  with_hall(lone_projector(least_lux: 100.1), () => {
     write_file("p", alps)
     expect run_command("hall.json out" + " p".repeat(999)).exit_code == 1
     result = run_command("hall.json out" + " p".repeat(1000))
@@ -496,7 +459,7 @@ test "it takes up to 999 photos" with scenarios {
 test "it exits with 3 and never saves over a photo" with scenarios {
   set_time_limit(120s)
   name = each("a/001", "a/002", "a-grid", "a-mask", "preview", "preview-001")
-  with_hall(square_hall(), () => {
+  with_hall(lone_projector(), () => {
     write_file("alps.ppm", alps)
     write_file("out/{name}.ppm", tower)
     result = run_command("hall.json out alps.ppm out/{name}.ppm")
@@ -507,9 +470,9 @@ test "it exits with 3 and never saves over a photo" with scenarios {
 
 test "a frame is never saved over the hall, or where a file is in its folder's way" with scenarios {
   set_time_limit(120s)
-  source = json.encode(square_hall())
+  source = json.encode(lone_projector())
   name = each("out/a/001.ppm", "out/a")
-  with_hall(square_hall(), () => {
+  with_hall(lone_projector(), () => {
     write_file("alps.ppm", alps)
     write_file(name, source)
     expect run_command("{name} out alps.ppm").exit_code == 3
@@ -529,14 +492,15 @@ test "a shorter show leaves the frames past its end alone, and warns of them" wi
   }
 
   expected = """
-    {square_report}
+    {square_place}
+    {square_light}
     Photo 001:  2.90 m wide and 2.90 m high, 13% cut off, from market.ppm
     Photo 002:  2.90 m wide and 2.90 m high, 50% cut off, from trip/lake.ppm
     {leftover_warning("002")}
 
     """
 
-  with_hall(square_hall(), () => {
+  with_hall(lone_projector(), () => {
     write_file("market.ppm", market)
     write_file("trip/lake.ppm", lake)
     expect run_command("hall.json out market.ppm market.ppm market.ppm").exit_code == 0
@@ -546,7 +510,8 @@ test "a shorter show leaves the frames past its end alone, and warns of them" wi
     expect saved("a/003") == third
 
     // With no photos, there's no show to be out of step with.
-    expect run_command("--crop 100 hall.json out") == CommandResult { stdout: "{square_report}\n" }
+    expect run_command("--crop 100 hall.json out")
+      == CommandResult { stdout: "{square_place}\n{square_light}\n" }
   })
 }
 
@@ -587,19 +552,13 @@ test "frames that are left count in any of these projectors' folders, and only t
 }
 
 fn sparing_hall(projectors: [hall.Projector], least_percent: hall.LeastPercent) -> hall.Hall {
-  hall.Hall { ..near_wall(projectors), least_percent }
+  hall.Hall { ..square(projectors), least_percent }
 }
 
 // a lights all of the picture, and b just its right edge.
 fn with_sliver(least_percent: hall.LeastPercent) -> hall.Hall {
-  sparing_hall([wide_angle("a", 0.05, 1200.0), wide_angle("b", 3.15, 1200.0)], least_percent)
+  sparing_hall([straight("a", 0.05), straight("b", 3.15)], least_percent)
 }
-
-const square_place = """
-  Picture:    2.90 m wide and 2.90 m high (1:1)
-  Left edge:  3.50 m along the wall, which is 10.00 m long
-  Lower edge: 0.60 m above the floor
-  """
 
 test "a projector that would give under least_percent is switched off" with scenarios {
   expect_report(with_sliver(5), """
@@ -623,10 +582,10 @@ test "a projector that's printed as giving just least_percent stays on" with sce
 
 test "the lines of the projectors that stay on say what they give then" with scenarios {
   projectors = [
-    wide_angle("c", -3.25, 1200.0),
-    wide_angle("a", 0.05, 1200.0),
-    wide_angle("d", 0.05, 400.0),
-    wide_angle("b", 3.15, 1200.0),
+    straight("c", -3.25),
+    straight("a", 0.05),
+    straight("d", 0.05, 400.0),
+    straight("b", 3.15),
   ]
   expect_report(sparing_hall(projectors, 20), """
     {square_place}
@@ -641,7 +600,7 @@ test "the lines of the projectors that stay on say what they give then" with sce
 
 test "a projector that lights none of the picture isn't switched off" with scenarios {
   var described = with_sliver(2)
-  backward = hall.Projector { ..wide_angle("e", 0.0, 1200.0), aim: hall.Aim { turn: 180.0 } }
+  backward = hall.Projector { ..straight("e", 0.0), aim: hall.Aim { turn: 180.0 } }
   described.projectors.insert(1, backward)
   expect_report(described, """
     {square_place}
@@ -666,7 +625,7 @@ test "a projector that's switched off has its files replaced by black ones" with
 
   var described = with_sliver(0)
   described.projectors.reverse()
-  black = concat(["P6\n400 300\n255\n", List.filled(3 * 400 * 300, u8(0))])
+  black = concat(["P6\n160 120\n255\n", List.filled(3 * 160 * 120, u8(0))])
   names = ["b-grid", "b-mask", "b/001"]
   with_hall(described, () => {
     write_file("lake.ppm", "P3\n2 1\n255\n255 0 0  0 0 255\n")
@@ -709,8 +668,8 @@ test "the example at 16:9 does without its left projector" {
 }
 
 test "a weak projector stays on if it alone lights an edge of the picture" with scenarios {
-  projectors = [wide_angle("a", 0.05, 1200.0), wide_angle("b", 0.25, 120.0)]
-  wide = hall.Hall { ..near_wall(projectors), picture: hall.Proportions { wide: 2, high: 1 } }
+  projectors = [straight("a", 0.05), straight("b", 0.25, 120.0)]
+  wide = hall.Hall { ..square(projectors), picture: hall.Proportions { wide: 2, high: 1 } }
   expect report_of(wide).contains("  b gives 16% of the light\n")
   needed = "16% of the light, and stays on because the picture needs it"
   expect_report(
