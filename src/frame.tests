@@ -3,13 +3,7 @@ import ./hall { Hall, Proportions }
 import ./halls { Shape, flat, straight }
 import ./model { Model }
 import ./photos
-
-// Calls `visit` with the middle of each of a projector's pixels.
-fn each_pixel(projector: hall.Projector, visit: fn(Vec2<F64>)) {
-  for y in 0..projector.pixels.height {
-    for x in 0..projector.pixels.width { visit(image.middle(x, y)) }
-  }
-}
+import ./throwing { each_pixel, throw_on_patches }
 
 test "an all-white photo that covers the picture gives the masks, byte for byte" {
   set_time_limit(120s)
@@ -62,8 +56,9 @@ test "a pixel's footprint reaches to where the model lands its edges" {
   expect compared > 1000
 }
 
-// Where the whole photo lies on the wall, in meters from its top left corner, by the ticket's
-// words.
+// Where the whole photo lies on the wall: its top left corner and its size, in meters. It's
+// centered, and grows from the size that fits whole until it covers the picture or has lost `crop`
+// percent of its area. This is worked out in floats, apart from Placement.
 data Hung { corner: Vec2<F64>, size: Vec2<F64> }
 
 fn hang(plan: Plan, pixels: Pixels, crop: Crop) -> Hung {
@@ -130,21 +125,10 @@ test "every projector puts each part of a photo in its place, within its mask, a
 
 // The lumens that these images throw on each of 15 by 6 patches of the picture.
 fn lumens_on(described: Hall, plan: Plan, images: [Image]) -> List<Color> {
-  model = Model(described)
   var lumens = List.filled(15 * 6, gray(0.0))
-  for at, projector in described.projectors {
-    per_pixel = projector.lumens / F64(projector.pixels.width * projector.pixels.height)
-    each_pixel(projector, pixel => {
-      levels = images[at].color_at(pixel)
-      if levels == gray(0.0) { return }
-
-      landed = model.landing(projector, pixel) else panic("a pixel that's on lands")
-      patch = (landed - plan.picture.corner(plan.room)) / plan.picture.size() * vec2(15.0, 6.0)
-      lumens[
-        15 * patch.y.floor().to_int_clamped() + patch.x.floor().to_int_clamped()
-      ] += levels.map(level => level.pow(projector.gamma)) * per_pixel
-    })
-  }
+  throw_on_patches(described, plan, images, (patch, arrived) => {
+    lumens[15 * patch.y.floor().to_int_clamped() + patch.x.floor().to_int_clamped()] += arrived
+  })
 
   lumens
 }

@@ -2,6 +2,8 @@ import vectors { vec2 }
 import ./hall { Hall, Pillar, Proportions }
 import ./halls { Shape, flat, straight }
 import ./model { Model }
+import ./seams
+import ./throwing { throw_on_patches }
 
 fn wide_plan(hall: Hall) -> Plan {
   Plan(Hall { ..hall, picture: Proportions { wide: 4, high: 1 } })
@@ -40,6 +42,98 @@ test "there's no dark seam where projectors overlap by less than a cell" {
 
     expect total.is_near(1.0, 1e-6)
   }
+}
+
+// Light meters stand at the corners of 15 by 6 patches of the picture. Returns their readings, as
+// parts of the picture's brightness, and expects no light to fall anywhere else.
+fn meter_readings(described: Hall, plan: Plan) -> List<List<F64>> {
+  masks = List.filled_by(described.projectors.size, at => draw(plan, at))
+
+  // Each pixel's lumens go to the four meters around it, the nearest getting the most, so that no
+  // reading depends on how pixels line up.
+  var lumens = [[0.0; 7]; 16]
+  throw_on_patches(described, plan, masks, (patch, arrived) => {
+    (column, row) = (patch.x.floor().to_int_clamped(), patch.y.floor().to_int_clamped())
+    for (x, y) in [(column, row), (column + 1, row), (column, row + 1), (column + 1, row + 1)] {
+      nearness = (1.0 - (patch.x - F64(x)).abs()) * (1.0 - (patch.y - F64(y)).abs())
+      lumens[x][y] += nearness * arrived.x
+    }
+  })
+
+  size = plan.picture.size()
+  due = size.x / 15.0 * size.y / 6.0 * plan.blend.brightness.lux
+  lumens.map(column => column.map(arrived => arrived / due))
+}
+
+fn expect_even(described: Hall, tolerance: F64 = 0.01) {
+  for column in meter_readings(described, Plan(described))[1..15] {
+    for reading in column[1..6] { expect (reading - 1.0).abs() < tolerance }
+  }
+}
+
+test "the masks make an even picture, and spill nothing on the pillar or around the picture" {
+  seed = each(0..9)
+  described = halls.crooked(seed)
+  plan = Plan(described)
+  (corner, size) = (plan.picture.corner(plan.room), plan.picture.size())
+  readings = meter_readings(described, plan)
+
+  // Only the samples are sure to be lit. The first hall has a real gap between two of them, so its
+  // meters may read low there, but only where the user is warned of it.
+  warned = seams.find(plan.room, plan.picture)
+  for x in 1..15 {
+    (from, to) = (corner.x + size.x * F64(x - 1) / 15.0, corner.x + size.x * F64(x + 1) / 15.0)
+    is_at_gap = seed == 0 and warned.any(seam => seam.from < to and from < seam.to)
+    least = if is_at_gap { 0.9 } else { 0.99 }
+    for y in 1..6 { expect least < readings[x][y] < 1.01 }
+  }
+}
+
+test "the masks are even across corners and bumps, however a projector hangs" {
+  set_time_limit(120s)
+  (shape, seed) = (each(Shape.all), each(2, 5))
+  var described = halls.odd(shape, seed)
+
+  // A pixel has just one level. These projectors have so few that only three or four columns of
+  // them graze a side of the chimney, so there it takes a real projector's pixels to be even within
+  // 1%.
+  if shape is :chimney {
+    expect_even(described, tolerance: 0.02)
+    for at in 0..3 {
+      described.projectors[at].pixels = hall.Pixels { width: 1280, height: 800 }
+    }
+  }
+
+  expect_even(described)
+}
+
+test "the masks are even when the picture is so dim that they have only a few levels" {
+  set_time_limit(120s)
+  var described = halls.odd(each(Shape.bay, Shape.chimney), 2)
+  described.projectors[2].lumens = each(100.0, 10.0, 1.0)
+  expect Plan(described).blend.brightness.lux < 7.0
+  expect_even(described)
+}
+
+test "the masks are even in a picture that least_lux has made smaller" {
+  set_time_limit(120s)
+  described = halls.odd(each(Shape.bay, Shape.wave), 2)
+  brighter = Hall { ..described, least_lux: 1.2 * Plan(described).blend.brightness.lux }
+  expect Plan(brighter).picture.samples.side < Plan(described).picture.samples.side
+  expect_even(brighter)
+}
+
+test "the masks are even once the others have taken over from a projector that's switched off" {
+  set_time_limit(120s)
+  var described = Hall { ..halls.odd(each(Shape.bay, Shape.wave), 2), least_percent: 20 }
+  described.projectors.insert(1, hall.Projector {
+    ..described.projectors[1],
+    name: "twin",
+    lumens: 600.0,
+  })
+
+  expect not Plan(described).room.projectors[1].is_on
+  expect_even(described)
 }
 
 // Expects the masks to make the picture's brightness at a place, or to give all the light that gets

@@ -17,7 +17,7 @@ pub data Circle { center: Vec2<F64>, radius: F64 }
 // The place in a projector's image that lights a place on the wall, and the lux of its white there.
 pub data Light { pixel: Vec2<F64>, lux: F64 }
 
-pub fn Model.new(described: Hall, spare: F64 = 0.0) -> Model {
+pub fn Model.new(described: Hall) -> Model {
   var pieces = List<Piece>(), start = 0.0
   for at in 1..described.wall.points.size {
     (left, right) = (described.wall.points[at - 1], described.wall.points[at])
@@ -39,8 +39,12 @@ pub fn Model.new(described: Hall, spare: F64 = 0.0) -> Model {
     pieces.push(piece)
   }
 
-  Model { hall: described, pieces, spare }
+  Model { hall: described, pieces, spare: 0.0 }
 }
+
+// The program may give up a beam that passes within its margin of a pillar. This model's pillars
+// are thicker still, so any beam that it lets by is one that the program must have.
+pub fn Model.cautious(described: Hall) -> Model { Model { ..Model(described), spare: 0.005 } }
 
 pub fn Model.length(self) -> F64 { @pieces.sum(piece => piece.length) }
 
@@ -87,6 +91,19 @@ pub fn Model.lux(self, place: Vec2<F64>) -> F64 {
   @hall.projectors.sum(projector => @light(projector, place)?.lux else 0.0)
 }
 
+// The light on the dimmest of `side` by `side` samples, which start at `corner`. The `cell` between
+// them is in millimeters, since 46 times 0.1 would round to just past a corner that's at 4.6.
+pub fn Model.dimmest(self, corner: Vec2<F64>, cell: Vec2<F64>, side: Int) -> F64 {
+  var least = F64.infinity()
+  for x in 0..side {
+    for y in 0..side {
+      least = min(least, @lux(corner + cell * vec2(F64(x), F64(y)) / 1000.0))
+    }
+  }
+
+  least
+}
+
 // Goes straight across the floor until it meets the wall's front. Returns how far that was, and how
 // far along the wall it ended.
 fn Model.walk(self, from: Vec2<F64>, heading: Vec2<F64>) -> (F64, F64)? {
@@ -111,7 +128,7 @@ fn Model.walk(self, from: Vec2<F64>, heading: Vec2<F64>) -> (F64, F64)? {
 
 // The place on the floor that's this far along the wall, and the way that the wall faces there.
 fn Model.spot(self, along: F64) -> (Vec2<F64>, Vec2<F64>) {
-  // A corner belongs to the piece on its left, as it does anywhere but on a picture's left edge.
+  // Here a corner belongs to the piece on its left. The program's rounding may put it on either.
   piece = @pieces[@pieces[1..].count(later => later.start < along)]
   piece.spot(along - piece.start)
 }

@@ -3,6 +3,7 @@ import vectors { vec2 }
 import ./hall { Hall, Pillar, Proportions }
 import ./halls { Shape, borrowed, flat, straight }
 import ./model { Model }
+import ./throwing { each_pixel }
 
 // On a picture of 12 by 6 meters, whose squares are a meter wide.
 fn shade_at(x: F64, y: F64, pixel_size: F64 = 0.005) -> F64 {
@@ -54,6 +55,51 @@ test "a projector that's switched off doesn't glow, on the wall or off it" {
   plan = Plan(flat([straight("a", 0.05), straight("b", 4.05)]))
   dark = draw(Plan { ..plan, room: plan.room.switched_off(1) }, 1)
   expect dark == Image.painted(dark.pixels, _ => gray(0.0))
+}
+
+fn expect_grids_line_up(hall: Hall) {
+  (plan, model, cautious) = (Plan(hall), Model(hall), Model.cautious(hall))
+  size = plan.picture.size()
+  middle = plan.picture.corner(plan.room) + size / 2.0
+  var on_lines = 0
+  for at, projector in hall.projectors {
+    image = draw(plan, at)
+    each_pixel(projector, pixel => {
+      // This is in the grid's squares, of which the picture has 15 by 6.
+      landed = model.landing(projector, pixel) else return
+      place = (landed - middle).abs() / (size.y / 6.0)
+      if place.x > 7.4 or place.y > 2.9 { return }
+
+      level = image.color_at(pixel).max_abs_component()
+      from_line = min((place.x - place.x.round()).abs(), (place.y - place.y.round()).abs())
+      from_others = min((place.length() - 2.5).abs(), (place.y - 0.4 * place.x).abs())
+
+      // A line is never thinner than a pixel, and a pixel that only grazes the wall is long.
+      if min(from_line, from_others) > 0.1 and level >= 0.35 {
+        expect [vec2(1.0, 0.0), vec2(-1.0, 0.0), vec2(0.0, 1.0), vec2(0.0, -1.0)].any(step => {
+          model.landing(projector, pixel + step) is some(next)
+            and min(from_line, from_others) * (size.y / 6.0) < (next - landed).length()
+        })
+      }
+
+      // Only a pixel that passes within a pillar's margin may be black.
+      if from_line < 0.005 and (level > 0.0 or cautious.landing(projector, pixel) is not none) {
+        expect level > 0.7
+        on_lines += 1
+      }
+    })
+  }
+
+  expect on_lines > 500
+}
+
+test "every projector's grid lines land on the same lines of the wall" {
+  expect_grids_line_up(halls.crooked(each(0..4)))
+}
+
+test "the grids line up across corners and bumps, however a projector hangs" {
+  set_time_limit(120s)
+  expect_grids_line_up(halls.odd(each(Shape.all), each(1, 2)))
 }
 
 // Halfway from the background's 77 to 255.
@@ -142,7 +188,7 @@ fn expect_true_lines(described: Hall, at: Int) {
   plan = Plan(described)
   (grid, size) = (draw(plan, at), plan.picture.size())
   throw = Throw {
-    model: Model(described, spare: 0.005),
+    model: Model.cautious(described),
     projector: described.projectors[at],
     middle: plan.picture.corner(plan.room) + size / 2.0,
     square: min(size.x, size.y) / 6.0,

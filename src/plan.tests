@@ -1,23 +1,10 @@
-// Checks the finished pictures against a plain model of the hall, by throwing each pixel's lumens
-// at the wall and adding up what arrives.
+// Checks a plan's light, picture and brightness against a plain model of the hall.
 import vectors { Vec2, vec2 }
 import ./hall { Projector, Proportions, WallPoint }
 import ./halls { Shape }
-import ./mask
 import ./model { Model, rotated }
-import ./pattern
 import ./report
 import ./seams
-
-fn lumens_per_pixel(projector: Projector) -> F64 {
-  projector.lumens / F64(projector.pixels.width * projector.pixels.height)
-}
-
-fn each_pixel(projector: Projector, visit: fn(Vec2<F64>)) {
-  for y in 0..projector.pixels.height {
-    for x in 0..projector.pixels.width { visit(vec2(F64(x) + 0.5, F64(y) + 0.5)) }
-  }
-}
 
 test "the program and the model agree on what light gets to each sample of the whole wall" {
   set_time_limit(120s)
@@ -25,8 +12,7 @@ test "the program and the model agree on what light gets to each sample of the w
   plan = Plan(hall)
   expect plan.room.wall.length.is_near(Model(hall).length(), 1e-9)
 
-  // The program may also give up a beam that passes within its margin of a pillar.
-  (model, cautious) = (Model(hall), Model(hall, spare: 0.005))
+  (model, cautious) = (Model(hall), Model.cautious(hall))
   var lit = 0
   for column in 0..plan.picture.grid.columns {
     for row in 0..plan.picture.grid.rows by 7 {
@@ -56,19 +42,12 @@ test "the picture is as bright as the light allows, however unequal the projecto
     throw_ratio: 1.0,
   })
 
-  (plan, model, cautious) = (Plan(hall), Model(hall), Model(hall, spare: 0.005))
+  (plan, model, cautious) = (Plan(hall), Model(hall), Model.cautious(hall))
   (corner, side) = (plan.picture.corner(plan.room), plan.picture.samples.side)
 
   // The truth is between these, since the program keeps a margin around the pillars.
-  var most = F64.infinity(), least = F64.infinity()
-  for x in 0..side {
-    for y in 0..side {
-      place = corner + vec2(F64(40 * x), F64(16 * y)) / 1000.0
-      most = min(most, model.lux(place))
-      least = min(least, cautious.lux(place))
-    }
-  }
-
+  cell = vec2(40.0, 16.0)
+  (least, most) = (cautious.dimmest(corner, cell, side), model.dimmest(corner, cell, side))
   expect least - 1e-6 < plan.blend.brightness.lux < most + 1e-6
 }
 
@@ -84,7 +63,7 @@ fn coarse_place(column: Int, row: Int) -> Vec2<F64> {
 test "the picture has least_lux at every sample, and no larger one has" {
   set_time_limit(120s)
   hall = coarse(each(Shape.all), each(2, 5), each(40.0, 130.0))
-  (plan, model, cautious) = (Plan(hall), Model(hall), Model(hall, spare: 0.005))
+  (plan, model, cautious) = (Plan(hall), Model(hall), Model.cautious(hall))
   (grid, chosen) = (plan.picture.grid, plan.picture.samples)
   expect every x in 0..chosen.side {
     every y in 0..chosen.side {
@@ -112,147 +91,6 @@ test "setting least_lux to the printed brightness gives the same picture again" 
   printed = line.words().get(1)?.to_float() else panic("the fourth line has the brightness")
   again = Plan(Hall { ..hall, least_lux: printed })
   expect again.picture == plan.picture and again.blend == plan.blend
-}
-
-test "the masks are even in a picture that least_lux has made smaller" {
-  set_time_limit(120s)
-  hall = halls.odd(each(Shape.bay, Shape.wave), 2)
-  brighter = Hall { ..hall, least_lux: 1.2 * Plan(hall).blend.brightness.lux }
-  expect Plan(brighter).picture.samples.side < Plan(hall).picture.samples.side
-  expect_even(brighter)
-}
-
-test "the masks are even once the others have taken over from a projector that's switched off" {
-  set_time_limit(120s)
-  var hall = Hall { ..halls.odd(each(Shape.bay, Shape.wave), 2), least_percent: 20 }
-  hall.projectors.insert(1, Projector { ..hall.projectors[1], name: "twin", lumens: 600.0 })
-  expect not Plan(hall).room.projectors[1].is_on
-  expect_even(hall)
-}
-
-// Light meters stand at the corners of 15 by 6 patches of the picture. Returns their readings, as
-// parts of the picture's brightness, and expects no light to fall anywhere else.
-fn meter_readings(hall: Hall, plan: Plan) -> List<List<F64>> {
-  model = Model(hall)
-  (corner, size) = (plan.picture.corner(plan.room), plan.picture.size())
-
-  // Each pixel's lumens go to the four meters around it, the nearest getting the most, so that no
-  // reading depends on how pixels line up.
-  var lumens = [[0.0; 7]; 16]
-  for at, projector in hall.projectors {
-    image = mask.draw(plan, at)
-    each_pixel(projector, pixel => {
-      level = image.color_at(pixel).x
-      if level == 0.0 { return }
-
-      landed = model.landing(projector, pixel) else panic("a pixel that's on hits a pillar")
-      patch = (landed - corner) / size * vec2(15.0, 6.0)
-      expect 0.0 < patch.x < 15.0 and 0.0 < patch.y < 6.0
-      (column, row) = (patch.x.floor().to_int_clamped(), patch.y.floor().to_int_clamped())
-      for (x, y) in [(column, row), (column + 1, row), (column, row + 1), (column + 1, row + 1)] {
-        nearness = (1.0 - (patch.x - F64(x)).abs()) * (1.0 - (patch.y - F64(y)).abs())
-        lumens[x][y] += nearness * level.pow(projector.gamma) * lumens_per_pixel(projector)
-      }
-    })
-  }
-
-  due = size.x / 15.0 * size.y / 6.0 * plan.blend.brightness.lux
-  lumens.map(column => column.map(arrived => arrived / due))
-}
-
-test "the masks make an even picture, and spill nothing on the pillar or around the picture" {
-  seed = each(0..9)
-  hall = halls.crooked(seed)
-  plan = Plan(hall)
-  (corner, size) = (plan.picture.corner(plan.room), plan.picture.size())
-  readings = meter_readings(hall, plan)
-
-  // Only the samples are sure to be lit. The first hall has a real gap between two of them, so its
-  // meters may read low there, but only where the user is warned of it.
-  warned = seams.find(plan.room, plan.picture)
-  for x in 1..15 {
-    (from, to) = (corner.x + size.x * F64(x - 1) / 15.0, corner.x + size.x * F64(x + 1) / 15.0)
-    is_at_gap = seed == 0 and warned.any(seam => seam.from < to and from < seam.to)
-    least = if is_at_gap { 0.9 } else { 0.99 }
-    for y in 1..6 { expect least < readings[x][y] < 1.01 }
-  }
-}
-
-fn expect_even(hall: Hall, tolerance: F64 = 0.01) {
-  for column in meter_readings(hall, Plan(hall))[1..15] {
-    for reading in column[1..6] { expect (reading - 1.0).abs() < tolerance }
-  }
-}
-
-test "the masks are even across corners and bumps, however a projector hangs" {
-  set_time_limit(120s)
-  (shape, seed) = (each(Shape.all), each(2, 5))
-  var hall = halls.odd(shape, seed)
-
-  // A pixel has just one level. These projectors have so few that only three or four columns of
-  // them graze a side of the chimney, so there it takes a real projector's pixels to be even within
-  // 1%.
-  if shape is :chimney {
-    expect_even(hall, tolerance: 0.02)
-    for at in 0..3 {
-      hall.projectors[at].pixels = Pixels { width: 1280, height: 800 }
-    }
-  }
-
-  expect_even(hall)
-}
-
-test "the masks are even when the picture is so dim that they have only a few levels" {
-  set_time_limit(120s)
-  var hall = halls.odd(each(Shape.bay, Shape.chimney), 2)
-  hall.projectors[2].lumens = each(100.0, 10.0, 1.0)
-  expect Plan(hall).blend.brightness.lux < 7.0
-  expect_even(hall)
-}
-
-test "every projector's grid lines land on the same lines of the wall" {
-  expect_grids_line_up(halls.crooked(each(0..4)))
-}
-
-test "the grids line up across corners and bumps, however a projector hangs" {
-  set_time_limit(120s)
-  expect_grids_line_up(halls.odd(each(Shape.all), each(1, 2)))
-}
-
-fn expect_grids_line_up(hall: Hall) {
-  (plan, model, cautious) = (Plan(hall), Model(hall), Model(hall, spare: 0.005))
-  size = plan.picture.size()
-  middle = plan.picture.corner(plan.room) + size / 2.0
-  var on_lines = 0
-  for at, projector in hall.projectors {
-    image = pattern.draw(plan, at)
-    each_pixel(projector, pixel => {
-      // This is in the grid's squares, of which the picture has 15 by 6.
-      landed = model.landing(projector, pixel) else return
-      place = (landed - middle).abs() / (size.y / 6.0)
-      if place.x > 7.4 or place.y > 2.9 { return }
-
-      level = image.color_at(pixel).max_abs_component()
-      from_line = min((place.x - place.x.round()).abs(), (place.y - place.y.round()).abs())
-      from_others = min((place.length() - 2.5).abs(), (place.y - 0.4 * place.x).abs())
-
-      // A line is never thinner than a pixel, and a pixel that only grazes the wall is long.
-      if min(from_line, from_others) > 0.1 and level >= 0.35 {
-        expect [vec2(1.0, 0.0), vec2(-1.0, 0.0), vec2(0.0, 1.0), vec2(0.0, -1.0)].any(step => {
-          model.landing(projector, pixel + step) is some(next)
-            and min(from_line, from_others) * (size.y / 6.0) < (next - landed).length()
-        })
-      }
-
-      // Only a pixel that passes within a pillar's margin may be black.
-      if from_line < 0.005 and (level > 0.0 or cautious.landing(projector, pixel) is not none) {
-        expect level > 0.7
-        on_lines += 1
-      }
-    })
-  }
-
-  expect on_lines > 500
 }
 
 test "a wing of the wall that points straight at the projector isn't part of the picture" {
@@ -302,12 +140,7 @@ fn side_wall_end(corner: WallPoint, lens: Vec2<F64>, degrees: Int, length: F64) 
 fn expect_front_light(front: Front, left: Swing, right: Swing, cells: Cells) {
   var hall = front.hall()
   (model, height) = (Model(hall), 4.0 * F64(hall.picture.high) / F64(hall.picture.wide))
-  var lux = F64.infinity()
-  for x in 0..=40 {
-    for y in 0..=40 {
-      lux = min(lux, model.lux(vec2(F64(x) / 10.0, 1.0 + F64(y) / 40.0 * height)))
-    }
-  }
+  lux = model.dimmest(vec2(0.0, 1.0), vec2(100.0, 25.0 * height), 41)
 
   [first, last] = copy hall.wall.points else panic("a front wall has two points")
   (lens, length) = (hall.projectors[0].position.point().xy(), F64(cells) / 10.0)

@@ -51,7 +51,7 @@ test "every dark line that a pole or a step leaves is warned of, and nothing els
   (warned, left) = (find(plan.room, plan.picture), plan.picture.corner(plan.room).x)
 
   places = List.filled_by(8000, at => left + plan.picture.size().x * (F64(at) + 0.5) / 8000.0)
-  (model, cautious) = (Model(described), Model(described, spare: 0.005))
+  (model, cautious) = (Model(described), Model.cautious(described))
   for along in places {
     if model.light(described.projectors[0], vec2(along, 2.0)) is none {
       expect warned.any(seam => seam.from <= along <= seam.to)

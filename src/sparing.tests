@@ -126,22 +126,10 @@ fn printed_percents(described: Hall, plan: Plan) -> List<Int?> {
     .map(line => { (try line.cut_text(" gives ").1).cut('%').0.to_int() })
 }
 
-// The light that the model finds at the picture's dimmest sample.
-fn brightness_in(model: Model, plan: Plan) -> F64 {
-  (corner, side) = (plan.picture.corner(plan.room), plan.picture.samples.side)
-  var least = F64.infinity()
-  for x in 0..side {
-    for y in 0..side {
-      least = min(least, model.lux(corner + vec2(F64(100 * x), F64(40 * y)) / 1000.0))
-    }
-  }
-
-  least
-}
-
-// Whether the picture is lit, and has four fifths of the brightness that it had.
+// Whether the picture is lit, and has four fifths of the brightness that it had. In these halls
+// a cell is 100 by 40 millimeters.
 fn will_do(model: Model, plan: Plan, had: F64) -> Bool {
-  lux = brightness_in(model, plan)
+  lux = model.dimmest(plan.picture.corner(plan.room), vec2(100.0, 40.0), plan.picture.samples.side)
   lux > 0.0 and lux >= model.hall.least_lux and 5.0 * lux >= 4.0 * had
 }
 
@@ -151,7 +139,6 @@ test "in crooked halls, just the weak ones that the model can do without are swi
   least_lux = each(0.0, 60.0)
   for shape in Shape.all {
     for seed in [2, 5] {
-      // A cell is 100 by 40 millimeters.
       var today = Hall { ..halls.odd(shape, seed), sample_spacing: 0.1, least_lux }
       today.projectors.push(hall.Projector { ..straight("left", -1.3, 500.0), throw_ratio: 1.0 })
       today.projectors.push(hall.Projector { ..straight("right", 0.7, 300.0), throw_ratio: 1.0 })
@@ -171,7 +158,7 @@ test "in crooked halls, just the weak ones that the model can do without are swi
           off_count += 1
         } else if is_under {
           rest = on.filter(projector => projector.name != today.projectors[at].name)
-          expect not will_do(Model(Hall { ..today, projectors: rest }, spare: 0.005), after, had)
+          expect not will_do(Model.cautious(Hall { ..today, projectors: rest }), after, had)
           needed_count += 1
         }
       }
