@@ -28,12 +28,30 @@ pub fn straight(name: Str, x: F64, lumens: F64 = 1200.0) -> Projector {
   }
 }
 
+// They overlap by 0.9 meters, and b has twice the lumens.
+pub fn two_projectors() -> Hall {
+  Hall {
+    ..flat([straight("a", -1.55), straight("b", 1.55, 2400.0)]),
+    picture: Proportions { wide: 5, high: 2 },
+  }
+}
+
 // The flat wall with a square picture. The projectors stand 5 cm higher, so that the edges of their
 // images fall between rows of samples.
 pub fn square(projectors: [Projector], least_lux: hall.Lux = 0.0) -> Hall {
   var described = flat(projectors)
   for at in 0..projectors.size { described.projectors[at].position.z += 0.05 }
   Hall { ..described, picture: Proportions { wide: 1, high: 1 }, least_lux }
+}
+
+// It puts 100 lux on a picture that's 2.9 meters square.
+pub fn lone_projector(least_lux: hall.Lux = 0.0) -> Hall {
+  square([straight("a", 0.05)], least_lux)
+}
+
+// a lights all of the picture, and b just its right edge.
+pub fn with_sliver(least_percent: hall.LeastPercent) -> Hall {
+  Hall { ..square([straight("a", 0.05), straight("b", 3.15)]), least_percent }
 }
 
 // A wall through these points, from 1 to 3.25 meters up, with samples at the usual spacing.

@@ -1,6 +1,14 @@
 // Photos that several modules' tests share.
 import ./photo { Photo }
 
+pub const alps =
+  "P3\n3 2\n255\n0 0 127  127 0 127  255 0 127\n0 255 127  127 255 127  255 255 127\n"
+
+pub const tower =
+  "P3\n2 3\n255\n0 0 127  255 0 127\n0 127 127  255 127 127\n0 255 127  255 255 127\n"
+
+pub const lake = "P6\n# the first pixel is 10, 32, 35\n2 1\n127\n\n #~~~"
+
 // A P6 file, whose pixels have the red, green and blue that `paint` gives for their column and row.
 pub fn file(width: Int, height: Int, paint: fn(Int, Int) -> [u8; 3]) -> List<u8> {
   var bytes = concat(["P6\n{width} {height}\n255\n"])
