@@ -4,12 +4,14 @@ import io
 import system
 import ./grid
 import ./hall
+import ./old_frames
 import ./options { Options }
 import ./output
 import ./photo_file
 import ./picture
 import ./plan { Plan }
 import ./report
+import ./show { Show }
 
 // Each case holds the message for the user.
 type Failure = no_picture(Text) | bad_input(Text) | write_failed(Text)
@@ -29,12 +31,17 @@ fn run(options: Options) {
     }
   }
 
-  output.save_pictures(options, described, plan) catch e { fail Failure.write_failed("{e}") }
-  saved = output.save_show(options, described, plan) catch e { fail Failure.write_failed("{e}") }
+  publish(options, described, plan) catch e { fail Failure.write_failed("{e}") }
+}
+
+// Saves everything, and then prints the report.
+fn publish(options: Options, described: hall.Hall, plan: Plan) {
+  output.save_pictures(options, described, plan)
+  slides = output.save_slides(options, described, plan)
+  saved = Show { slides, old_frames: old_frames.find(options, plan.room) }
 
   // A photo's name is printed as it was given, even if that isn't UTF-8.
-  text = report.describe(described, plan, saved)
-  io.write_stdout(system.raw_name_bytes(text)) catch e { fail Failure.write_failed("{e}") }
+  io.write_stdout(system.raw_name_bytes(report.describe(described, plan, saved)))
 }
 
 fn report_error(exit_code: u8, message: Str) -> u8 {

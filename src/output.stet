@@ -10,7 +10,7 @@ import ./photo { Photo }
 import ./photo_file
 import ./plan { Plan }
 import ./preview
-import ./show { Show, Slide }
+import ./show { Slide }
 
 pub fn save_pictures(options: Options, described: Hall, plan: Plan) {
   // A file holds what its name says, and the preview is made from the same grids and masks.
@@ -39,35 +39,23 @@ pub fn save_pictures(options: Options, described: Hall, plan: Plan) {
   save(options, folder, "preview.ppm", preview.draw(described, plan, grids, masks))
 }
 
-pub fn save_show(options: Options, described: Hall, plan: Plan) -> Show {
-  if options.photos.is_empty() {
-    off = plan.room.projectors.filter(projector => not projector.is_on).map(each => each.name)
-    return Show { may_need: off.filter(name => may_have_frames(options, name)) }
-  }
-
-  for projector in plan.room.projectors { io.make_folders(options.frames_folder(projector.name)) }
-
+// Returns a slide for each photo.
+pub fn save_slides(options: Options, described: Hall, plan: Plan) -> List<Slide> {
   var slides = List<Slide>()
   for at, file in options.photos {
+    // These wait for the first photo, so that a run with none leaves no empty folders.
+    if at == 0 { make_frames_folders(options, plan) }
+
     shown = photo_file.load(file)
     save_slide(options, described, plan, at + 1, shown)
     slides.push(Slide { name: file.text(), placement: plan.place(shown.pixels, options.crop) })
   }
 
-  has_leftovers =
-    plan.room.projectors.any(projector => has_frame_after(options, projector.name, slides.size))
-  Show { slides, has_leftovers }
+  slides
 }
 
-fn has_frame_after(options: Options, projector: Str, last: Int) -> Bool {
-  io.list(options.frames_folder(projector)).any(entry => {
-    entry.stat.kind is not :folder and show.is_frame_after(entry.name, last)
-  })
-}
-
-// A folder that can't be read, such as a link to another disk, may hold a show too.
-fn may_have_frames(options: Options, projector: Str) -> Bool {
-  has_frame_after(options, projector, 0) catch e { e.reason is not :missing | :not_folder }
+fn make_frames_folders(options: Options, plan: Plan) {
+  for projector in plan.room.projectors { io.make_folders(options.frames_folder(projector.name)) }
 }
 
 fn save_slide(options: Options, described: Hall, plan: Plan, number: Int, shown: Photo) {

@@ -83,6 +83,15 @@ test "it replaces its own files, and leaves others alone" with scenarios {
 
 // Shows
 
+test "a run with no photos makes no folders for frames" with scenarios {
+  with_hall(lone_projector(), () => {
+    // A file in a folder's way would stop it.
+    write_file("out/a", "notes")
+    expect run_command("hall.json out").exit_code == 0
+    expect read_file("out/a") == "notes"
+  })
+}
+
 test "each projector's folder gets its own frame of each photo, and the preview is of those"
     with scenarios {
   set_time_limit(120s)

@@ -87,7 +87,7 @@ test "setting least_lux to the printed brightness gives the same picture again" 
   set_time_limit(120s)
   hall = coarse(each(Shape.all), each(2, 5), each(0.0, 130.0))
   plan = Plan(hall)
-  line = report.describe(hall, plan).lines()[3]
+  line = report.describe_alone(hall, plan).lines()[3]
   printed = line.words().get(1)?.to_float() else panic("the fourth line has the brightness")
   again = Plan(Hall { ..hall, least_lux: printed })
   expect again.picture == plan.picture and again.blend == plan.blend

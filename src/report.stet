@@ -7,7 +7,7 @@ import ./show { Show, Slide }
 // A picture that's printed with fewer lux than this is warned of, unless the hall has a least_lux.
 const dim_lux = 10.0
 
-pub fn describe(hall: Hall, plan: Plan, saved: Show = Show {}) -> Text {
+pub fn describe(hall: Hall, plan: Plan, saved: Show) -> Text {
   claim result.contains(
     "limited by {plan.room.projectors[plan.blend.brightness.limited_by].name}\n"
   )
@@ -53,15 +53,17 @@ fn show_lines(plan: Plan, saved: Show) -> Text {
   var text = ""
   for at, slide in saved.slides { text.add(slide_line(plan, at + 1, slide)) }
 
-  for name in saved.may_need {
-    text.add(
-      "Warning: frames from an earlier show may need {name}, so make the show again before you unplug it.\n"
-    )
-  }
-
-  if saved.has_leftovers {
-    last = show.label(saved.slides.size)
-    text.add("Warning: frames after {last} are left from an earlier show, so delete them.\n")
+  match saved.old_frames {
+    :harmless => {}
+    :past_last_slide => {
+      last = show.label(saved.slides.size)
+      text.add("Warning: frames after {last} are left from an earlier show, so delete them.\n")
+    }
+    :may_need(names) => for name in names {
+      text.add(
+        "Warning: frames from an earlier show may need {name}, so make the show again before you unplug it.\n"
+      )
+    }
   }
 
   text

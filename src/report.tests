@@ -12,7 +12,12 @@ fn expect_report(described: Hall, report: Str) {
   })
 }
 
-pub fn report_of(described: Hall) -> Text { describe(described, Plan(described)) }
+// The report of a run with no photos, into an empty folder.
+pub fn describe_alone(described: Hall, plan: Plan) -> Text {
+  describe(described, plan, Show { slides: [], old_frames: :harmless })
+}
+
+pub fn report_of(described: Hall) -> Text { describe_alone(described, Plan(described)) }
 
 pub const square_place = """
   Picture:    2.90 m wide and 2.90 m high (1:1)

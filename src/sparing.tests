@@ -79,8 +79,8 @@ test "a row of weak projectors that each have a stretch of their own all stay on
   described = Hall { ..flat(row), picture: Proportions { wide: 10, high: 1 } }
   plan = Plan(described)
   expect every at in 0..7 { is_weak(plan.blend.percent_from(at), 20) }
-  expect report.describe(described, Plan(asking(20, described)))
-    == report.describe(described, plan).replace("light\n", "light{needed}\n")
+  expect report.describe_alone(described, Plan(asking(20, described)))
+    == report.describe_alone(described, plan).replace("light\n", "light{needed}\n")
 }
 
 // The picture is a's whole image, and the weak ones light its shadow from the side.
@@ -121,7 +121,7 @@ test "the other's files and the previews are those of a hall without the project
 
 // The percentage in each projector's line of the report, or none if the line has none to give.
 fn printed_percents(described: Hall, plan: Plan) -> List<Int?> {
-  report.describe(described, plan)
+  report.describe_alone(described, plan)
     .lines()[4..][..described.projectors.size]
     .map(line => { (try line.cut_text(" gives ").1).cut('%').0.to_int() })
 }
@@ -149,7 +149,7 @@ test "in crooked halls, just the weak ones that the model can do without are swi
       on = List.filled_by(5, at => at).filter(at => is_on[at]).map(at => today.projectors[at])
       had = before.blend.brightness.lux
       expect will_do(Model(Hall { ..today, projectors: on }), after, had)
-      lines = report.describe(today, after).lines()[4..].map(line => "{line}")
+      lines = report.describe_alone(today, after).lines()[4..].map(line => "{line}")
       for at, percent in printed_percents(today, before) {
         is_under = percent is some(printed) and printed < 20
         expect lines[at].ends_with(needed) == (is_under and is_on[at])
