@@ -150,9 +150,9 @@ pub fn Blend.new(room: Room, picture: Picture) -> Blend {
   claim is_affordable(room, picture, result.shares, result.brightness.lux)
   claim is_dimmest_light(room, picture, result.brightness.lux)
   claim is_rightly_blamed(room, picture, result.brightness)
-  claim identical(result.brightness, brightest(room, picture))
+  claim identical(result.brightness, at_dimmest_sample(room, picture))
 
-  brightness = brightest(room, picture)
+  brightness = at_dimmest_sample(room, picture)
   proof has_light_everywhere(room, picture, brightness.lux)
   fades = parallel.map(room.projectors, projector => fade_of(room, picture, projector))
   shares = parallel.filled_by(
@@ -239,7 +239,7 @@ fn bid(lux: F64, strength: fade.Strength) -> Weight {
   (lux * 100.0).to_int_clamped(1, 100_000_000) * strength
 }
 
-pub fn brightest(room: Room, picture: Picture) -> Brightness {
+pub fn at_dimmest_sample(room: Room, picture: Picture) -> Brightness {
   proved require picture.samples.side >= 1
   claim is_dimmest_light(room, picture, result.lux)
   claim is_rightly_blamed(room, picture, result)

@@ -16,7 +16,7 @@ pub fn strengths(margins: [List<F64?>], cell: Vec2<F64>, width: F64) -> List<Lis
     List.filled_by(margins[column].size, row => known_distance(margins, column, row, width))
   })
 
-  // One sweep carries distances up and to the right. Turning the grid around lets the same sweep
+  // One sweep carries distances up and to the right. Turning the samples around lets the same sweep
   // carry them back.
   for _ in 0..2 {
     sweep(edit distances, cell)

@@ -22,7 +22,10 @@ test "a grid that wouldn't fit in memory is refused" {
 }
 
 test "a grid of just the largest size is accepted" {
-  points: hall.WallPoints = [hall.WallPoint { x: 0.0, y: 6.0 }, hall.WallPoint { x: 49.99, y: 6.0 }]
+  points: hall.Outline = [
+    hall.OutlinePoint { x: 0.0, y: 6.0 },
+    hall.OutlinePoint { x: 49.99, y: 6.0 },
+  ]
   square = Proportions { wide: 1, high: 1 }
   grid = Grid(Wall(hall.WallShape { points, top: 49.99 }), square, 0.01)
   expect grid.columns * grid.rows == 25_000_000

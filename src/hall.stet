@@ -33,18 +33,18 @@ pub data Hall is Json {
 }
 
 // An upright wall. Only the band from `bottom` to `top` may be used for the picture.
-pub data WallShape is Json { points: WallPoints, bottom: Meters = 0.0, top: Meters }
+pub data WallShape is Json { points: Outline, bottom: Meters = 0.0, top: Meters }
   where 0.0 <= bottom < top, "bottom must be at least 0, and below top"
 
 // Points on the floor along the wall, from the audience's left to its right.
-pub type WallPoints = List<WallPoint>
+pub type Outline = List<OutlinePoint>
   where it.size >= 2, "must have at least two points",
     are_apart(it), "each point must be at least a millimeter from the one before",
     it[0].bulge == 0.0, "a bulge belongs on the point where its curve ends, so not on the first"
 
 // The wall from the point before to this one is an arc of a circle, whose middle is `bulge` further
 // from the audience than a straight wall's would be.
-pub data WallPoint is Json { x: Meters, y: Meters, bulge: Meters = 0.0 }
+pub data OutlinePoint is Json { x: Meters, y: Meters, bulge: Meters = 0.0 }
 
 // A round pillar, from floor to ceiling.
 pub data Pillar is Json { x: Meters, y: Meters, diameter: Length }
@@ -91,7 +91,7 @@ pub fn parse(source: [u8]) -> Hall {
 }
 
 pub fn Position.point(self) -> Vec3<F64> { vec3<F64>(@x, @y, @z) }
-pub fn WallPoint.place(self) -> Vec2<F64> { vec2<F64>(@x, @y) }
+pub fn OutlinePoint.place(self) -> Vec2<F64> { vec2<F64>(@x, @y) }
 pub fn Pillar.center(self) -> Vec2<F64> { vec2<F64>(@x, @y) }
 
 pub fn Pillar.contains(self, place: Vec2<F64>) -> Bool {
@@ -108,7 +108,7 @@ fn have_own_names(projectors: [Projector]) -> Bool {
   Set.of(projectors.map(projector => projector.name.lower_ascii())).size == projectors.size
 }
 
-fn are_apart(points: [WallPoint]) -> Bool {
+fn are_apart(points: [OutlinePoint]) -> Bool {
   every at in 1..points.size {
     (points[at].place() - points[at - 1].place()).length() >= 0.001
   }

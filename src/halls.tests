@@ -1,12 +1,14 @@
 // Halls that several modules' tests share.
 import random
-import ./hall { Aim, Hall, Pillar, Pixels, Position, Projector, Proportions, WallPoint, WallShape }
+import ./hall {
+  Aim, Hall, Pillar, Pixels, Position, Projector, Proportions, OutlinePoint, WallShape,
+}
 
 pub const example_source: Str = embed "../examples/hall.json"
 
 // A flat wall, 6 meters ahead, that runs from x = -5 to 5 and is 4 meters high.
 pub fn flat(projectors: [Projector], pillars: [Pillar] = []) -> Hall {
-  points: List<WallPoint> = [WallPoint { x: -5.0, y: 6.0 }, WallPoint { x: 5.0, y: 6.0 }]
+  points: List<OutlinePoint> = [OutlinePoint { x: -5.0, y: 6.0 }, OutlinePoint { x: 5.0, y: 6.0 }]
   Hall {
     wall: WallShape { points, top: 4.0 },
     pillars,
@@ -56,7 +58,7 @@ pub fn with_sliver(least_percent: hall.LeastPercent) -> Hall {
 
 // A wall through these points, from 1 to 3.25 meters up, with samples at the usual spacing.
 pub fn along(points: [(F64, F64)], projectors: [Projector]) -> Hall {
-  corners: List<WallPoint> = points.map(((x, y)) => WallPoint { x, y })
+  corners: List<OutlinePoint> = points.map(((x, y)) => OutlinePoint { x, y })
   Hall { wall: WallShape { points: corners, bottom: 1.0, top: 3.25 }, projectors, seat: none }
 }
 
@@ -71,9 +73,9 @@ pub fn borrowed(name: Str, x: F64, lumens: F64 = 3000.0) -> Projector {
 
 // Half of a round column, whose sides the light only grazes.
 pub fn round_wall(least_lux: hall.Lux = 0.0) -> Hall {
-  points: List<WallPoint> = [
-    WallPoint { x: -3.0, y: 8.0 },
-    WallPoint { x: 3.0, y: 8.0, bulge: -3.0 },
+  points: List<OutlinePoint> = [
+    OutlinePoint { x: -3.0, y: 8.0 },
+    OutlinePoint { x: 3.0, y: 8.0, bulge: -3.0 },
   ]
   Hall {
     ..square([Projector { ..straight("a", 0.0, 3000.0), throw_ratio: 1.0 }], least_lux),
@@ -123,7 +125,10 @@ pub fn crooked(seed: Int) -> Hall {
   }
 
   bulge = between(edit rng, 0.3, 1.5) * if seed % 3 == 0 { -0.5 } else { 1.0 }
-  points: List<WallPoint> = [WallPoint { x: -5.0, y: 6.0 }, WallPoint { x: 5.0, y: 6.0, bulge }]
+  points: List<OutlinePoint> = [
+    OutlinePoint { x: -5.0, y: 6.0 },
+    OutlinePoint { x: 5.0, y: 6.0, bulge },
+  ]
   Hall {
     wall: WallShape { points, bottom: 0.2, top: 4.0 },
     pillars: [Pillar { x: between(edit rng, -1.5, 1.5), y: 3.0, diameter: 0.2 }],
@@ -162,7 +167,7 @@ fn Shape.points(self) -> List<(F64, F64, F64)> {
 // down from the ceiling, and with an odd seed, its second lies on its side.
 pub fn odd(shape: Shape, seed: Int) -> Hall {
   var described = crooked(seed)
-  described.wall.points = shape.points().map(((x, y, bulge)) => WallPoint { x, y, bulge })
+  described.wall.points = shape.points().map(((x, y, bulge)) => OutlinePoint { x, y, bulge })
   described.pillars.push(Pillar { x: 3.5, y: 3.2, diameter: 0.3 })
 
   edit hung = described.projectors[0]

@@ -98,7 +98,7 @@ fn unplug_warning(name: Str) -> Text {
 fn with_two_off() -> Hall {
   projectors = [straight("c", -3.75), straight("a", 0.05), straight("b", 3.85)]
   var described = Hall { ..flat(projectors), least_percent: 20 }
-  described.wall.points = [-1.9, 2.0].map(x => hall.WallPoint { x, y: 6.0 })
+  described.wall.points = [-1.9, 2.0].map(x => hall.OutlinePoint { x, y: 6.0 })
   described
 }
 

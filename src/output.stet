@@ -13,7 +13,7 @@ import ./preview
 import ./show { Slide }
 
 pub fn save_pictures(options: Options, described: Hall, plan: Plan) {
-  // A file holds what its name says, and the preview is made from the same grids and masks.
+  // A file holds what its name says, and the preview is made from the same patterns and masks.
   claim before save(_, _, name, image) {
     name == "preview.ppm" or any at, projector in plan.room.projectors {
       (name == "{projector.name}-grid.ppm" and image == pattern.draw(plan, at))
@@ -21,22 +21,22 @@ pub fn save_pictures(options: Options, described: Hall, plan: Plan) {
     }
   }
 
-  claim before preview.draw(_, _, grids, masks) {
+  claim before preview.draw(_, _, patterns, masks) {
     every at in 0..plan.room.projectors.size {
-      grids[at] == pattern.draw(plan, at) and masks[at] == mask.draw(plan, at)
+      patterns[at] == pattern.draw(plan, at) and masks[at] == mask.draw(plan, at)
     }
   }
 
   folder = options.folder.path()
   io.make_folders(folder)
-  grids = List.filled_by(plan.room.projectors.size, at => pattern.draw(plan, at))
+  patterns = List.filled_by(plan.room.projectors.size, at => pattern.draw(plan, at))
   masks = List.filled_by(plan.room.projectors.size, at => mask.draw(plan, at))
   for at, projector in plan.room.projectors {
-    save(options, folder, "{projector.name}-grid.ppm", grids[at])
+    save(options, folder, "{projector.name}-grid.ppm", patterns[at])
     save(options, folder, "{projector.name}-mask.ppm", masks[at])
   }
 
-  save(options, folder, "preview.ppm", preview.draw(described, plan, grids, masks))
+  save(options, folder, "preview.ppm", preview.draw(described, plan, patterns, masks))
 }
 
 // Returns a slide for each photo.

@@ -17,7 +17,7 @@ fn saved_pixel(name: Str, width: Int, x: Int, y: Int) -> List<u8> {
   copy pixels[3 * (y * width + x)..][..3]
 }
 
-// Alignment grids, masks and the preview
+// Alignment patterns, masks and the preview
 
 test "it saves pictures of each projector's size, and a preview" with scenarios {
   with_hall(two_projectors(), () => {
@@ -37,31 +37,32 @@ test "each file holds the picture that it's named for" with scenarios {
   described.projectors.push(straight("stray", 20.0))
   described.seat = hall.Position { x: 1.0, y: -3.0, z: 1.5 }
   plan = Plan(described)
-  grids = List.filled_by(3, at => pattern.draw(plan, at))
+  patterns = List.filled_by(3, at => pattern.draw(plan, at))
   masks = List.filled_by(3, at => mask.draw(plan, at))
   with_hall(described, () => {
     expect run_command("hall.json out").exit_code == 0
     for at, name in ["a", "b", "stray"] {
-      expect saved("{name}-grid") == grids[at].ppm()
+      expect saved("{name}-grid") == patterns[at].ppm()
       expect saved("{name}-mask") == masks[at].ppm()
     }
 
-    expect saved("preview") == preview.draw(described, plan, grids, masks).ppm()
+    expect saved("preview") == preview.draw(described, plan, patterns, masks).ppm()
   })
 }
 
-test "the saved grids are colored, the masks are gray, and the preview has both" with scenarios {
+test "the saved patterns are colored, the masks are gray, and the preview has both" with scenarios {
   with_hall(two_projectors(), () => {
     expect run_command("hall.json out").exit_code == 0
 
-    // These pixels land between the grid's lines, where only one projector reaches. b has twice
+    // These pixels land between the pattern's lines, where only one projector reaches. b has twice
     // the lumens, and half of full light is a signal of 186.1.
     expect saved_pixel("a-grid", 160, 40, 50) == [77, 19, 15]
     expect saved_pixel("b-grid", 160, 119, 50) == [15, 77, 19]
     expect saved_pixel("a-mask", 160, 40, 50) == [255, 255, 255]
     expect saved_pixel("b-mask", 160, 119, 50) == [186, 186, 186]
 
-    // Above are a's red grid and b's green one. Below is a blue sky, equally bright on both sides.
+    // Above are a's red pattern and b's green one. Below is a blue sky, equally bright on both
+    // sides.
     (left, right) = (saved_pixel("preview", 1280, 340, 100), saved_pixel("preview", 1280, 939, 100))
     expect left[0] > 2 * Int(left[1]) and right[1] > 2 * Int(right[0])
     for x in [340, 939] {
@@ -188,12 +189,12 @@ test "a projector that's switched off has its files replaced by black ones" with
     write_file("lake.ppm", "P3\n2 1\n255\n255 0 0  0 0 255\n")
     expect run_command("hall.json out lake.ppm").exit_code == 0
     for name in names { expect saved(name) != black }
-    green_grid = saved("a-grid")
+    green_pattern = saved("a-grid")
 
     write_file("hall.json", json.encode(Hall { ..described, least_percent: 5 }))
     expect run_command("hall.json out lake.ppm") == CommandResult { stdout: expected }
     for name in names { expect saved(name) == black }
-    expect saved("a-grid") == green_grid
+    expect saved("a-grid") == green_pattern
   })
 }
 

@@ -1,11 +1,12 @@
-// A projector's alignment grid: a pattern that's square on the wall, warped to fit its pixels.
+// A projector's alignment pattern, which is square on the wall and warped to fit its pixels. Users
+// know it as NAME-grid.ppm, but in the code a grid is always the sampling grid.
 import vectors { Vec2, vec2, vec3 }
 import ./image { Color, Image, gray }
 import ./plan { Plan }
 import ./room { Projector, Room, WallPoint }
 import ./wall { Spot }
 
-// The grid has this many squares along the picture's shorter side.
+// The pattern has this many squares along the picture's shorter side.
 const squares = 6.0
 
 // Lines that are out of step show their projectors' own colors.
@@ -27,19 +28,20 @@ const outside_glow = 0.17
 const least_width = 1.4
 const faintest = least_width / 2.0
 
-// The grid's lines that may be near a place. Of the upright and the level ones, that's the nearest.
+// The pattern's lines that may be near a place. Of the upright and the level ones, that's the
+// nearest.
 type Line = border | upright | level | rising | falling | circle
 
-// The grid around a place. That's in meters from the middle of a picture of this `size`, and so is
-// the `crossing` of the nearest upright and level lines.
+// The pattern around a place. That's in meters from the middle of a picture of this `size`, and so
+// is the `crossing` of the nearest upright and level lines.
 data Patch { place: Vec2<F64>, size: Vec2<F64>, square: F64, crossing: Vec2<F64> }
 
-// How far from a pixel the next one lands, in meters along the wall and up it. If the pixel
-// `is_last` before a shadow, or the edge of the wall or the image, it's how far that is.
-data Step { offset: Vec2<F64>, is_last: Bool = false }
+// Where the next pixel lands, in meters along the wall and up it from this one. If this one
+// `is_last` before a shadow, or the edge of the wall or the image, it's where that is.
+data Neighbor { offset: Vec2<F64>, is_last: Bool = false }
 
-// The steps to a pixel's neighbors in its row, and to those in its column.
-type Steps = [[Step; 2]; 2]
+// A pixel's two neighbors in its row, and the two in its column.
+type Neighbors = [[Neighbor; 2]; 2]
 
 pub fn draw(plan: Plan, at: Int) -> Image {
   claim if not plan.room.projectors[at].is_on { result.is_black() }
@@ -60,8 +62,8 @@ pub fn draw(plan: Plan, at: Int) -> Image {
     beam = Beam { room: plan.room, projector, pixel, point }
     if not patch.has_line_within(beam.reach()) { return tint * patch.glow() }
     tint * patch.shade([
-      [beam.step(vec2(-1.0, 0.0)), beam.step(vec2(1.0, 0.0))],
-      [beam.step(vec2(0.0, -1.0)), beam.step(vec2(0.0, 1.0))],
+      [beam.neighbor(vec2(-1.0, 0.0)), beam.neighbor(vec2(1.0, 0.0))],
+      [beam.neighbor(vec2(0.0, -1.0)), beam.neighbor(vec2(0.0, 1.0))],
     ])
   })
 }
@@ -87,8 +89,8 @@ fn Beam.reach_on(self, spot: Spot) -> F64 {
 
 // If the neighbor doesn't land on the same stretch of wall, it finds that stretch's edge by
 // halving.
-fn Beam.step(self, toward: Vec2<F64>) -> Step {
-  if @offset_to(toward) is some(offset) { return Step { offset } }
+fn Beam.neighbor(self, toward: Vec2<F64>) -> Neighbor {
+  if @offset_to(toward) is some(offset) { return Neighbor { offset } }
 
   var part = 0.0, stride = 1.0, offset = vec2(0.0, 0.0)
   for _ in 0..10 {
@@ -98,7 +100,7 @@ fn Beam.step(self, toward: Vec2<F64>) -> Step {
     }
   }
 
-  Step { offset, is_last: true }
+  Neighbor { offset, is_last: true }
 }
 
 // It's none if the image has ended there, or its light misses the wall, or has jumped over a hidden
@@ -152,11 +154,11 @@ fn Patch.has_line_within(self, reach: F64) -> Bool {
   Line.all.any(line => @has(line) and @distance(line, @place).abs() < @width(line) / 2.0 + reach)
 }
 
-// The pattern's brightness, for a pixel whose neighbors are these steps away.
-fn Patch.shade(self, steps: Steps) -> F64 {
+// The pattern's brightness, for a pixel that has these neighbors.
+fn Patch.shade(self, neighbors: Neighbors) -> F64 {
   var shade = @glow()
   for line in Line.all {
-    if @has(line) { shade = max(shade, @stroke(line, steps)) }
+    if @has(line) { shade = max(shade, @stroke(line, neighbors)) }
   }
 
   shade
@@ -164,18 +166,18 @@ fn Patch.shade(self, steps: Steps) -> F64 {
 
 // How much of a pixel a line covers. On a slanting wall a pixel is long one way, so its size is
 // measured toward the line, by how much nearer to that its neighbors land.
-fn Patch.stroke(self, line: Line, steps: Steps) -> F64 {
+fn Patch.stroke(self, line: Line, neighbors: Neighbors) -> F64 {
   (signed, width) = (@distance(line, @place), @width(line))
   (distance, side) = (signed.abs(), 1.0.copysign(signed))
   var squared_size = 0.0, least = 0.0
-  for pair in steps {
+  for pair in neighbors {
     var most = 0.0
-    for step in pair {
-      left = side * @distance(line, @place + step.offset)
+    for neighbor in pair {
+      left = side * @distance(line, @place + neighbor.offset)
       most = max(most, distance - left)
 
-      // No pixel beyond can draw a line that runs along an edge. The step stops just short of it.
-      if step.is_last and left <= distance / 20.0 { least = faintest }
+      // No pixel beyond can draw a line that runs along an edge. The neighbor is just short of it.
+      if neighbor.is_last and left <= distance / 20.0 { least = faintest }
     }
 
     squared_size += most * most

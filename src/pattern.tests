@@ -9,8 +9,8 @@ import ./throwing { each_pixel }
 fn shade_at(x: F64, y: F64, pixel_size: F64 = 0.005) -> F64 {
   (across, up) = (vec2(pixel_size, 0.0), vec2(0.0, pixel_size))
   Patch.around(vec2(x, y), vec2(12.0, 6.0)).shade([
-    [Step { offset: -across }, Step { offset: across }],
-    [Step { offset: -up }, Step { offset: up }],
+    [Neighbor { offset: -across }, Neighbor { offset: across }],
+    [Neighbor { offset: -up }, Neighbor { offset: up }],
   ])
 }
 
@@ -57,7 +57,7 @@ test "a projector that's switched off doesn't glow, on the wall or off it" {
   expect dark == Image.painted(dark.pixels, _ => gray(0.0))
 }
 
-fn expect_grids_line_up(hall: Hall) {
+fn expect_patterns_line_up(hall: Hall) {
   (plan, model, cautious) = (Plan(hall), Model(hall), Model.cautious(hall))
   size = plan.picture.size()
   middle = plan.picture.corner(plan.room) + size / 2.0
@@ -65,7 +65,7 @@ fn expect_grids_line_up(hall: Hall) {
   for at, projector in hall.projectors {
     image = draw(plan, at)
     each_pixel(projector, pixel => {
-      // This is in the grid's squares, of which the picture has 15 by 6.
+      // This is in the pattern's squares, of which the picture has 15 by 6.
       landed = model.landing(projector, pixel) else return
       place = (landed - middle).abs() / (size.y / 6.0)
       if place.x > 7.4 or place.y > 2.9 { return }
@@ -93,18 +93,18 @@ fn expect_grids_line_up(hall: Hall) {
   expect on_lines > 500
 }
 
-test "every projector's grid lines land on the same lines of the wall" {
-  expect_grids_line_up(halls.crooked(each(0..4)))
+test "every projector's pattern lines land on the same lines of the wall" {
+  expect_patterns_line_up(halls.crooked(each(0..4)))
 }
 
-test "the grids line up across corners and bumps, however a projector hangs" {
+test "the patterns line up across corners and bumps, however a projector hangs" {
   set_time_limit(120s)
-  expect_grids_line_up(halls.odd(each(Shape.all), each(1, 2)))
+  expect_patterns_line_up(halls.odd(each(Shape.all), each(1, 2)))
 }
 
 // Halfway from the background's 77 to 255.
-fn is_bright(grid: Image, pixel: Vec2<F64>) -> Bool {
-  grid.color_at(pixel).max_abs_component() * 255.0 > 165.5
+fn is_bright(drawn: Image, pixel: Vec2<F64>) -> Bool {
+  drawn.color_at(pixel).max_abs_component() * 255.0 > 165.5
 }
 
 test "a side wall that's lit at a slant has all its upright lines" {
@@ -118,15 +118,15 @@ test "a side wall that's lit at a slant has all its upright lines" {
   expect plan.blend.brightness.lux.is_near(32.0, 1e-6)
 
   // The side wall has six of them, and those at 2.08 and 2.41 meters are the fourth and fifth.
-  (grid, size) = (draw(plan, 0), plan.picture.size())
+  (drawn, size) = (draw(plan, 0), plan.picture.size())
   for count in 2..8 {
     along = plan.picture.corner(plan.room).x + size.x / 2.0 - F64(count) * size.y / 6.0
     expect Model(hall).light(hall.projectors[0], vec2(along, 2.2)) is some(light)
-      and is_bright(grid, light.pixel)
+      and is_bright(drawn, light.pixel)
   }
 }
 
-// The places along each line of the grid, in squares from the picture's middle. They're close
+// The places along each line of the pattern, in squares from the picture's middle. They're close
 // enough for squares of up to 150 pixels.
 fn lines_of(half: Vec2<F64>) -> List<List<Vec2<F64>>> {
   mirrored = vec2(half.x, -half.y)
@@ -153,7 +153,7 @@ fn crossings(half: F64) -> List<F64> {
   List.filled_by(2 * last + 1, at => F64(at - last)) + [1e-7 - half, half - 1e-7]
 }
 
-// Where the model finds a projector's grid. Its places are in squares from the picture's middle.
+// Where the model finds a projector's pattern. Its places are in squares from the picture's middle.
 data Throw { model: Model, projector: hall.Projector, middle: Vec2<F64>, square: F64 }
 
 fn Throw.pixel(self, place: Vec2<F64>) -> Vec2<F64>? {
@@ -186,7 +186,7 @@ fn pixels_near(place: Vec2<F64>, reach: F64, pixels: hall.Pixels) -> List<Vec2<F
 // which touch each other. No other pixel is brighter than the background.
 fn expect_true_lines(described: Hall, at: Int) {
   plan = Plan(described)
-  (grid, size) = (draw(plan, at), plan.picture.size())
+  (drawn, size) = (draw(plan, at), plan.picture.size())
   throw = Throw {
     model: Model.cautious(described),
     projector: described.projectors[at],
@@ -195,7 +195,7 @@ fn expect_true_lines(described: Hall, at: Int) {
   }
 
   half = size / throw.square / 2.0
-  var is_near = List.filled(grid.pixels.width * grid.pixels.height, false)
+  var is_near = List.filled(drawn.pixels.width * drawn.pixels.height, false)
   for line in lines_of(half) {
     var before = List<Vec2<F64>>()
     for place in line {
@@ -204,17 +204,17 @@ fn expect_true_lines(described: Hall, at: Int) {
         continue
       }
 
-      bright = pixels_near(pixel, 1.0, grid.pixels).filter(near => is_bright(grid, near))
+      bright = pixels_near(pixel, 1.0, drawn.pixels).filter(near => is_bright(drawn, near))
       is_joined = before.is_empty()
         or bright.any(near => before.any(other => (near - other).max_abs_component() <= 1.0))
       expect (is_joined and not bright.is_empty()) or not throw.has_room(place)
       before = bright
-      for near in pixels_near(pixel, 1.0, grid.pixels) { is_near[index_of(near, grid)] = true }
+      for near in pixels_near(pixel, 1.0, drawn.pixels) { is_near[index_of(near, drawn)] = true }
     }
   }
 
-  for pixel in pixels_near(vec2(0.0, 0.0), 1e6, grid.pixels) {
-    if is_near[index_of(pixel, grid)] or grid.color_at(pixel).max_abs_component() < 0.303 {
+  for pixel in pixels_near(vec2(0.0, 0.0), 1e6, drawn.pixels) {
+    if is_near[index_of(pixel, drawn)] or drawn.color_at(pixel).max_abs_component() < 0.303 {
       continue
     }
 
@@ -226,8 +226,8 @@ fn expect_true_lines(described: Hall, at: Int) {
   }
 }
 
-fn index_of(pixel: Vec2<F64>, grid: Image) -> Int {
-  pixel.y.floor().to_int_clamped() * grid.pixels.width + pixel.x.floor().to_int_clamped()
+fn index_of(pixel: Vec2<F64>, drawn: Image) -> Int {
+  pixel.y.floor().to_int_clamped() * drawn.pixels.width + pixel.x.floor().to_int_clamped()
 }
 
 fn from_lines(place: Vec2<F64>, half: Vec2<F64>) -> F64 {

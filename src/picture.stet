@@ -58,8 +58,8 @@ pub fn choose(room: Room, grid: Grid, least_lux: Lux) -> Picture {
     List.filled_by(grid.rows, row => room.is_lit(grid.sample(room.wall, column, row), least_lux))
   })
 
-  left = with_corners_on(room, grid, least_lux, inner, :after)
-  right = with_corners_on(room, grid, least_lux, inner, :before)
+  left = relit_at_corners(room, grid, least_lux, inner, :after)
+  right = relit_at_corners(room, grid, least_lux, inner, :before)
   lit = Lit { left, inner, right }
   prove every other: Square {
     if other.side >= 2 and is_fully_lit(room, grid, least_lux, other) {
@@ -72,7 +72,7 @@ pub fn choose(room: Room, grid: Grid, least_lux: Lux) -> Picture {
 }
 
 // The same lists of which samples are lit, but with those at the wall's corners on this face.
-fn with_corners_on(
+fn relit_at_corners(
   room: Room,
   grid: Grid,
   least_lux: Lux,
@@ -82,8 +82,8 @@ fn with_corners_on(
   claim result.size == lit.size
   claim every column, samples in result {
     if grid.is_at_corner(room.wall, column) {
-      samples.size == grid.rows and every row, is_on in samples {
-        is_on == room.is_lit(grid.sample(room.wall, column, row, face), least_lux)
+      samples.size == grid.rows and every row, has_light in samples {
+        has_light == room.is_lit(grid.sample(room.wall, column, row, face), least_lux)
       }
     } else {
       samples == lit[column]

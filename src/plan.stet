@@ -120,7 +120,7 @@ pub fn Plan.new(hall: Hall) -> Plan {
   // Switching off never costs more than a fifth of the brightness, beyond a billionth.
   claim if succeeds and Room(hall) returns its_room {
     if not result.room.projectors.all(projector => projector.is_on) {
-      with_all_on = blend.brightest(its_room, result.picture).lux
+      with_all_on = blend.at_dimmest_sample(its_room, result.picture).lux
       not (result.blend.brightness.lux < with_all_on * 0.8 * (1.0 - 1e-9))
     }
   }
@@ -131,7 +131,7 @@ pub fn Plan.new(hall: Hall) -> Plan {
   weak = sparing.find_weak(all_on, chosen, hall.least_percent)
   room = sparing.without(weak, all_on, chosen, hall.least_lux)
   blended = Blend(room, chosen)
-  prove identical(blended.brightness.lux, blend.brightest(room, chosen).lux)
+  prove identical(blended.brightness.lux, blend.at_dimmest_sample(room, chosen).lux)
   prove every projector in all_on.projectors { projector.is_on }
   proof blend.dimmest_is_lit(room, chosen, hall.least_lux, blended.brightness.lux)
   proof blend.none_in_shadow(room, chosen, blended.shares)

@@ -1,6 +1,6 @@
 // Checks a plan's light, picture and brightness against a plain model of the hall.
 import vectors { Vec2, vec2 }
-import ./hall { Projector, Proportions, WallPoint }
+import ./hall { Projector, Proportions, OutlinePoint }
 import ./halls { Shape }
 import ./model { Model, rotated }
 import ./report
@@ -95,7 +95,7 @@ test "setting least_lux to the printed brightness gives the same picture again" 
 
 test "a wing of the wall that points straight at the projector isn't part of the picture" {
   var winged = halls.flat([Projector { ..halls.straight("a", -3.0), throw_ratio: 0.5 }])
-  winged.wall.points = [(-2.0, 3.0), (-1.0, 6.0), (5.0, 6.0)].map(((x, y)) => WallPoint { x, y })
+  winged.wall.points = [(-2.0, 3.0), (-1.0, 6.0), (5.0, 6.0)].map(((x, y)) => OutlinePoint { x, y })
   plan = Plan(winged)
 
   // The wing is 3.16 meters long. Beyond it, 1,200 lumens are spread over 12 by 9 meters.
@@ -131,10 +131,10 @@ fn Front.hall(self) -> Hall {
 
 // The far end of a side wall, which is swung away from pointing straight at the lens. If it's swung
 // outward, it casts no shadow on the front wall.
-fn side_wall_end(corner: WallPoint, lens: Vec2<F64>, degrees: Int, length: F64) -> WallPoint {
+fn side_wall_end(corner: OutlinePoint, lens: Vec2<F64>, degrees: Int, length: F64) -> OutlinePoint {
   heading = rotated((lens - corner.place()).normalize_or_zero(), F64(degrees))
   end = corner.place() + heading * length
-  WallPoint { x: end.x, y: end.y }
+  OutlinePoint { x: end.x, y: end.y }
 }
 
 fn expect_front_light(front: Front, left: Swing, right: Swing, cells: Cells) {

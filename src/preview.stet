@@ -1,5 +1,5 @@
-// The audience preview. Its upper half shows all the alignment grids at once, and its lower half a
-// travel picture through the masks. Both are made by throwing the very images that are saved. So
+// The audience preview. Its upper half shows all the alignment patterns at once, and its lower half
+// a travel picture through the masks. Both are made by throwing the very images that are saved. So
 // is each photo's preview, which is the size of one half.
 import vectors { Vec2, vec2 }
 import ./hall { Hall, Pixels }
@@ -16,18 +16,18 @@ const screen_gamma = 2.2
 // Each of the preview's pixels is the average of these rays, to smooth its edges.
 const offsets = [vec2(-0.375, -0.125), vec2(0.125, -0.375), vec2(0.375, 0.125), vec2(-0.125, 0.375)]
 
-// `grids` and `masks` have an image for each projector.
-pub fn draw(hall: Hall, plan: Plan, grids: [Image], masks: [Image]) -> Image {
+// `patterns` and `masks` have an image for each projector.
+pub fn draw(hall: Hall, plan: Plan, patterns: [Image], masks: [Image]) -> Image {
   view = View(hall, plan, half)
   lower_start = half.height + divider_height
   Image.painted(Pixels { width: half.width, height: lower_start + half.height }, pixel => {
     if pixel.y < F64(half.height) {
-      photograph(view, plan, pixel, point => grid_light(plan, grids, point))
+      photograph(view, plan, pixel, point => pattern_light(plan, patterns, point))
     } else if pixel.y < F64(lower_start) {
       gray(0.5)
     } else {
       photograph(view, plan, pixel - vec2(0.0, F64(lower_start)), point => {
-        show_light(plan, masks, point)
+        scenery_light(plan, masks, point)
       })
     }
   })
@@ -53,19 +53,19 @@ fn photograph(
   (total / F64(offsets.size)).map(light => light.pow(1.0 / screen_gamma))
 }
 
-// The grids are all drawn equally bright, so that a dim projector's can be read too.
-fn grid_light(plan: Plan, grids: [Image], point: WallPoint) -> Color {
+// The patterns are all drawn equally bright, so that a dim projector's can be read too.
+fn pattern_light(plan: Plan, patterns: [Image], point: WallPoint) -> Color {
   var light = gray(0.0)
   for at, projector in plan.room.projectors {
     pixel = plan.room.pixel_lighting(projector, point) else continue
-    light += grids[at].color_at(pixel).map(level => level.pow(screen_gamma))
+    light += patterns[at].color_at(pixel).map(level => level.pow(screen_gamma))
   }
 
   light
 }
 
 // The scenery runs on past the picture's border, so it's only the masks that cut it off.
-fn show_light(plan: Plan, masks: [Image], point: WallPoint) -> Color {
+fn scenery_light(plan: Plan, masks: [Image], point: WallPoint) -> Color {
   size = plan.picture.size()
   place = (plan.picture.offset_of(plan.room, point) - vec2(size.x / 2.0, 0.0)) / size.y
   color = scenery.color_at(place).map(level => level.clamp(0.0, 1.0).pow(screen_gamma))

@@ -146,7 +146,7 @@ test "it's limited by the projector that puts the most light on the dimmest samp
     throw_ratio: 0.4,
   }
 
-  points: List<hall.WallPoint> = [-1.0, 1.0].map(x => hall.WallPoint { x, y: 6.0 })
+  points: List<hall.OutlinePoint> = [-1.0, 1.0].map(x => hall.OutlinePoint { x, y: 6.0 })
   var described = square([straight("far", 0.05)])
   described.projectors.insert(0, near)
   described.wall = hall.WallShape { points, bottom: 1.0, top: 3.0 }

@@ -9,27 +9,27 @@ import ./wall { Face, Spot }
 // Shadows are looked for this many nanometers apart. A pillar's is always several times as wide.
 const probe_spacing = 1_000_000
 
-// In meters along the wall.
-pub data Stretch { from: F64, to: F64 }
+// A stretch of the wall, in meters along it.
+pub data Seam { from: F64, to: F64 }
 
 // Returns the stretches in which some cell of the picture has no one projector that lights it all.
-pub fn find(room: Room, picture: Picture) -> List<Stretch> {
+pub fn find(room: Room, picture: Picture) -> List<Seam> {
   cells = picture.samples.side - 1
   has_seam = parallel.filled_by(cells, x => is_seam(room, picture, x))
 
-  var stretches = List<Stretch>()
+  var seams = List<Seam>()
   for x in 0..cells {
     if not has_seam[x] { continue }
     from = picture.corner(room).x + meters(x * picture.grid.cell_width)
     to = from + meters(picture.grid.cell_width)
     if x > 0 and has_seam[x - 1] {
-      stretches[stretches.size - 1].to = to
+      seams[seams.size - 1].to = to
     } else {
-      stretches.push(Stretch { from, to })
+      seams.push(Seam { from, to })
     }
   }
 
-  stretches
+  seams
 }
 
 // This is about the cells between the picture's columns x and x + 1.

@@ -45,8 +45,9 @@ test "every dark line that a pole or a step leaves is warned of, and nothing els
   pole = hall.Pillar { x: F64(pole_x) / 1000.0, y: 5.0, diameter: F64(diameter) / 1000.0 }
   var described = flat([straight("a", 0.0503)], [pole])
   (step, back) = (F64(step_x) / 1000.0, 6.0 + F64(depth) / 1000.0)
-  described.wall.points =
-    [(-5.0, 6.0), (step, 6.0), (step, back), (5.0, back)].map(((x, y)) => hall.WallPoint { x, y })
+  described.wall.points = [(-5.0, 6.0), (step, 6.0), (step, back), (5.0, back)].map(
+    ((x, y)) => hall.OutlinePoint { x, y }
+  )
   plan = Plan(described)
   (warned, left) = (find(plan.room, plan.picture), plan.picture.corner(plan.room).x)
 

@@ -1,6 +1,6 @@
 // Switches off the projectors that hardly help, so far as the picture can spare them.
 import parallel
-import ./blend { Blend, brightest }
+import ./blend { Blend, at_dimmest_sample }
 import ./hall { LeastPercent, Lux }
 import ./picture { Picture, is_fully_lit }
 import ./room { Projector, Room }
@@ -50,15 +50,16 @@ pub fn without(weak: [Int], room: Room, picture: Picture, least_lux: Lux) -> Roo
   }
 
   claim if any at, projector in result.projectors { projector.is_on != room.projectors[at].is_on } {
-    not (brightest(result, picture).lux < brightest(room, picture).lux * 0.8 * (1.0 - 1e-9))
+    not (at_dimmest_sample(result, picture).lux
+      < at_dimmest_sample(room, picture).lux * 0.8 * (1.0 - 1e-9))
   }
 
   if weak.is_empty() { return room }
-  with_all_on = brightest(room, picture).lux
+  with_all_on = at_dimmest_sample(room, picture).lux
   var kept = room
   for at in weak {
     fewer = kept.switched_off(at)
-    if is_too_dim(brightest(fewer, picture).lux, with_all_on) { continue }
+    if is_too_dim(at_dimmest_sample(fewer, picture).lux, with_all_on) { continue }
     if lights_all(fewer, picture, least_lux) { kept = fewer }
   }
 

@@ -86,7 +86,7 @@ test "a row of weak projectors that each have a stretch of their own all stay on
 // The picture is a's whole image, and the weak ones light its shadow from the side.
 fn shadowed(diameter: F64, weak: [hall.Projector]) -> Hall {
   var described = flat([straight("a", 0.05)] + weak, [Pillar { x: 0.05, y: 3.0, diameter }])
-  described.wall.points = [-1.9, 2.0].map(x => hall.WallPoint { x, y: 6.0 })
+  described.wall.points = [-1.9, 2.0].map(x => hall.OutlinePoint { x, y: 6.0 })
   asking(20, described)
 }
 
@@ -104,14 +104,14 @@ test "a shadow between samples is warned of, once the projector that filled it i
   expect seams.find(after.room, after.picture).size == 1
 }
 
-// The first projector's grid, mask and frame, and both previews.
+// The first projector's pattern, mask and frame, and both previews.
 fn pictures_of(described: Hall) -> List<Image> {
   (plan, count, shown) = (Plan(described), described.projectors.size, photos.checkerboard(4, 3))
-  grids = List.filled_by(count, at => pattern.draw(plan, at))
+  patterns = List.filled_by(count, at => pattern.draw(plan, at))
   masks = List.filled_by(count, at => mask.draw(plan, at))
   frames = List.filled_by(count, at => frame.draw(plan, at, shown, 0))
-  seen = preview.draw(described, plan, grids, masks)
-  [grids[0], masks[0], frames[0], seen, preview.of_frames(described, plan, frames)]
+  seen = preview.draw(described, plan, patterns, masks)
+  [patterns[0], masks[0], frames[0], seen, preview.of_frames(described, plan, frames)]
 }
 
 test "the other's files and the previews are those of a hall without the projector" {

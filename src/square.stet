@@ -165,8 +165,8 @@ fn runs(lit: [List<Bool>], column: Int) -> List<Int> {
   claim every top, count in result { is_longest_run(lit, column, top, count) }
 
   var counts: List<Int> = [0]
-  for row, is_on in lit[column] {
-    counts.push(if is_on { counts[row] + 1 } else { 0 })
+  for row, has_light in lit[column] {
+    counts.push(if has_light { counts[row] + 1 } else { 0 })
   }
 
   counts
@@ -181,13 +181,13 @@ fn next_sides(lit: [List<Bool>], column: Int, before: [Int]) -> List<Int> {
   claim every top, side in result { is_largest_at(lit, column + 1, top, side) }
 
   var sides: List<Int> = [0]
-  for row, is_on in lit[column] {
+  for row, has_light in lit[column] {
     invariant sides.size == row + 1
     invariant every top, side in sides { is_largest_at(lit, column + 1, top, side) }
 
     // A square is its last sample, and the three squares that are one smaller and end beside that.
     least = min(sides[row], min(before[row], before[row + 1]))
-    sides.push(if is_on { least + 1 } else { 0 })
+    sides.push(if has_light { least + 1 } else { 0 })
   }
 
   sides

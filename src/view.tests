@@ -38,8 +38,8 @@ test "the picture doesn't show through the back of the wall" {
 
 test "a kink in the middle of the wall doesn't move the usual seat to one side" {
   var kinked = flat([straight("a", 0.05)])
-  kinked.wall.points.insert(1, hall.WallPoint { x: -0.2, y: 6.0 })
-  kinked.wall.points.insert(2, hall.WallPoint { x: 0.3, y: 6.3 })
+  kinked.wall.points.insert(1, hall.OutlinePoint { x: -0.2, y: 6.0 })
+  kinked.wall.points.insert(2, hall.OutlinePoint { x: 0.3, y: 6.3 })
   expect View(kinked, Plan(kinked), pixels).camera.position.x.abs() < 0.5
 }
 
@@ -77,7 +77,7 @@ fn with_chimney(left: F64, depth: F64) -> Hall {
     (right, front),
     (right, 6.0),
     (5.0, 6.0),
-  ].map(((x, y)) => hall.WallPoint { x, y })
+  ].map(((x, y)) => hall.OutlinePoint { x, y })
   Hall { ..described, picture: hall.Proportions { wide: 4, high: 1 } }
 }
 

@@ -1,7 +1,7 @@
 // The wall as seen from above: a chain of arcs and straight pieces. It's upright, so what's in
 // sight from where doesn't depend on height.
 import vectors { Vec2 }
-import ./hall { WallPoint, WallShape }
+import ./hall { OutlinePoint, WallShape }
 
 // Rounding mustn't let a ray slip through the joint between two pieces, so they overlap this much.
 const joint_overlap = 1e-7
@@ -109,7 +109,7 @@ pub fn Spot.faces(self, place: Vec2<F64>) -> Bool {
   (place - @place).dot(@normal) > least_clearance
 }
 
-fn Piece.between(start: WallPoint, end: WallPoint, length_before: F64) -> Piece {
+fn Piece.between(start: OutlinePoint, end: OutlinePoint, length_before: F64) -> Piece {
   chord = end.place() - start.place()
   half_chord = chord.length() / 2.0
   tangent = chord / chord.length()

@@ -3,7 +3,7 @@ import vectors { vec2 }
 
 // Each point is an x, a y and a bulge.
 fn wall_through(points: [(F64, F64, F64)]) -> Wall {
-  Wall(WallShape { points: points.map(((x, y, bulge)) => WallPoint { x, y, bulge }), top: 3.0 })
+  Wall(WallShape { points: points.map(((x, y, bulge)) => OutlinePoint { x, y, bulge }), top: 3.0 })
 }
 
 fn is_at(place: Vec2<F64>, x: F64, y: F64) -> Bool { (place - vec2(x, y)).length() < 1e-6 }
