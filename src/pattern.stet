@@ -9,6 +9,10 @@ import ./wall { Spot }
 // The pattern has this many squares along the picture's shorter side.
 const squares = 6.0
 
+// A square is this many lines wide. The border and the two lines through the middle are bold.
+const lines_per_square = 40.0
+const bold_lines_per_square = 20.0
+
 // Lines that are out of step show their projectors' own colors.
 const tints: List<Color> = [
   vec3(1.0, 0.25, 0.2),
@@ -79,7 +83,9 @@ fn Beam.reach(self) -> F64 {
   max(reach, max(@reach_on(left), @reach_on(right)))
 }
 
-// About two pixels, at a spot that's level with this one.
+// One and a half of a pixel's diagonals, at a spot that's level with this one. For a square pixel
+// that's about two sides. A neighbor is only one side away, and the rest allows for pixels that
+// grow along a slanting wall.
 fn Beam.reach_on(self, spot: Spot) -> F64 {
   if not spot.faces(@projector.place()) { return 0.0 }
   position = WallPoint { ..@point, spot }.position()
@@ -138,7 +144,7 @@ fn Patch.width(self, line: Line) -> F64 {
   is_bold = line is :border
     or (line is :upright and @crossing.x == 0.0)
     or (line is :level and @crossing.y == 0.0)
-  @square / if is_bold { 20.0 } else { 40.0 }
+  @square / if is_bold { bold_lines_per_square } else { lines_per_square }
 }
 
 fn Patch.is_outside(self) -> Bool { @distance(:border, @place) > 0.0 }
@@ -173,11 +179,12 @@ fn Patch.stroke(self, line: Line, neighbors: Neighbors) -> F64 {
   for pair in neighbors {
     var most = 0.0
     for neighbor in pair {
-      left = side * @distance(line, @place + neighbor.offset)
-      most = max(most, distance - left)
+      // This is negative if the neighbor lands on the line's other side.
+      remaining = side * @distance(line, @place + neighbor.offset)
+      most = max(most, distance - remaining)
 
-      // No pixel beyond can draw a line that runs along an edge. The neighbor is just short of it.
-      if neighbor.is_last and left <= distance / 20.0 { least = faintest }
+      // No pixel beyond can draw a line that runs along an edge, so this one has to.
+      if neighbor.is_last and is_at_line(remaining, distance) { least = faintest }
     }
 
     squared_size += most * most
@@ -190,3 +197,7 @@ fn Patch.stroke(self, line: Line, neighbors: Neighbors) -> F64 {
 
   (0.5 + (max(width, least_width * pixel_size) / 2.0 - distance) / pixel_size).clamp(least, 1.0)
 }
+
+// Whether an edge that has this far `remaining` to a line is on it, for a pixel that's `distance`
+// away. Halving stops just short of an edge, so it's enough to get nineteen twentieths of the way.
+fn is_at_line(remaining: F64, distance: F64) -> Bool { remaining <= distance / 20.0 }
