@@ -58,7 +58,7 @@ fn pattern_light(plan: Plan, patterns: [Image], point: WallPoint) -> Color {
   var light = gray(0.0)
   for at, projector in plan.room.projectors {
     pixel = plan.room.pixel_lighting(projector, point) else continue
-    light += patterns[at].color_at(pixel).map(level => level.pow(screen_gamma))
+    light += power_of(patterns[at].color_at(pixel), screen_gamma)
   }
 
   light
@@ -69,28 +69,33 @@ fn scenery_light(plan: Plan, masks: [Image], point: WallPoint) -> Color {
   size = plan.picture.size()
   place = (plan.picture.offset_of(plan.room, point) - vec2(size.x / 2.0, 0.0)) / size.y
   color = scenery.color_at(place).map(level => level.clamp(0.0, 1.0).pow(screen_gamma))
-  color * (masked_lux(plan, masks, point) / plan.blend.brightness.lux)
+
+  // A mask is gray, so one of its colors stands for all three.
+  color * (lux_from(plan, masks, point).x / plan.blend.brightness.lux)
 }
 
-// The lux on a point when each projector shows just its mask.
-fn masked_lux(plan: Plan, masks: [Image], point: WallPoint) -> F64 {
-  var lux = 0.0
+// The light on a point when each projector shows its frame, as a part of the picture's brightness.
+fn frame_light(plan: Plan, frames: [Image], point: WallPoint) -> Color {
+  lux_from(plan, frames, point) / plan.blend.brightness.lux
+}
+
+// The lux on a point when each projector shows its image.
+fn lux_from(plan: Plan, images: [Image], point: WallPoint) -> Color {
+  var lux = gray(0.0)
   for at, projector in plan.room.projectors {
     pixel = plan.room.pixel_lighting(projector, point) else continue
-    lux += masks[at].color_at(pixel).x.pow(projector.gamma) * projector.lux_on(point)
+    lux += power_of(images[at].color_at(pixel), projector.gamma) * projector.lux_on(point)
   }
 
   lux
 }
 
-// The light on a point when each projector shows its frame, as a part of the picture's brightness.
-fn frame_light(plan: Plan, frames: [Image], point: WallPoint) -> Color {
-  var lux = gray(0.0)
-  for at, projector in plan.room.projectors {
-    pixel = plan.room.pixel_lighting(projector, point) else continue
-    power = frames[at].color_at(pixel).map(level => level.pow(projector.gamma))
-    lux += power * projector.lux_on(point)
+// The part of its full light that a signal gives. `pow` is the slowest part of a
+// preview, and a gray needs it only once.
+fn power_of(signal: Color, gamma: F64) -> Color {
+  if signal == gray(signal.x) {
+    gray(signal.x.pow(gamma))
+  } else {
+    signal.map(level => level.pow(gamma))
   }
-
-  lux / plan.blend.brightness.lux
 }

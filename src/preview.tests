@@ -27,7 +27,7 @@ test "the preview's picture is even, whatever each projector's lumens and gamma"
   plan = Plan(Hall { ..flat([straight("a", -1.55), bright]), picture: wide })
   masks = [mask.draw(plan, 0), mask.draw(plan, 1)]
   for x in [10, 20, 50, 60] {
-    expect masked_lux(plan, masks, plan.picture.sample(plan.room, x, 30)).is_near(100.0, 1.5)
+    expect lux_from(plan, masks, plan.picture.sample(plan.room, x, 30)).x.is_near(100.0, 1.5)
   }
 }
 
