@@ -68,36 +68,9 @@ test "a weak projector at its limit isn't blamed, and the others still fade into
   expect every x in 36..40 { blend.shares[x][10][1] > blend.shares[x + 1][10][1] }
 }
 
-// The second projector's percentage, if it has this share at one of four samples.
-fn percent_for(share: Int) -> Int? {
-  shares: List<List<List<Int>>> = [[[full, 0], [full - share, share]], [[full, 0], [full, 0]]]
-  Blend { shares, brightness: Brightness { lux: 1.0, limited_by: 0 } }.percent_from(1)
-}
-
-test "a percentage is the nearest, with halves rounded up, and is none for no share at all" {
-  expect [0, 1, 19_999, 20_000, 179_999, 180_000, full].map(share => percent_for(share))
-    == [none, 0, 0, 1, 4, 5, 25]
-}
-
-type Exponent = Int where -1080 <= it <= 60
-
-test "projectors can take the full total between them, even when that needs all their light" (
-  first: u16,
-  others: List<u16>,
-  exponent: Exponent,
-) {
-  lights = (others + [first]).map(part => (F64(part) + 0.1) * F64(2).pow(F64(exponent)))
-  expect lights.sum(most => Int(limit(most, lights.sum()))) >= full
-}
-
 test "projectors that are too faint for the proof still share by their lumens" {
   lumens = each(1e-60, 1e-300)
   blend = blend_in(flat([straight("a", 0.05, lumens), straight("b", 0.05, 3.0 * lumens)]))
-  expect not is_ordinary(blend.brightness.lux)
+  expect not limits.is_ordinary(blend.brightness.lux)
   expect blend.shares.all(column => column.all(sample => (sample[0] - 250_000).abs() <= 1))
-}
-
-test "limits are only lifted if they fall short, and never for a projector that has none" {
-  expect with_room([400_000, 0, 600_000], 1e-60) == [400_000, 0, 600_000]
-  expect with_room([1, 0, 1], F64.infinity()) == [full, 0, full]
 }

@@ -1,17 +1,37 @@
 // Fades a projector out toward the edges of its light, so that a small error in its aim gives a
 // gentle change in brightness, and not a seam.
+import parallel
 import vectors { Vec2 }
+import ./picture { Picture }
+import ./room { Projector, Room, WallPoint }
 
 const strongest = 65_536
 
 // It's never 0, so a projector that's alone at its edge can still take the whole share there.
 pub type Strength = Int where 1 <= it <= strongest
 
+// A projector's strength at each of the picture's samples. It fades over a third of the picture's
+// shorter side.
+pub fn across(room: Room, picture: Picture, projector: Projector) -> List<List<Strength>> {
+  side = picture.samples.side
+  margins = parallel.filled_by(side, x => {
+    List.filled_by(side, y => margin_at(room, projector, picture.sample(room, x, y)))
+  })
+
+  strengths(margins, picture.grid.cell_size(), min(picture.size().x, picture.size().y) / 3.0)
+}
+
+// About how many meters a point is inside the projector's image, or none if it isn't reached.
+fn margin_at(room: Room, projector: Projector, point: WallPoint) -> F64? {
+  pixel = try room.pixel_lighting(projector, point)
+  projector.lens.pixels_from_edge(pixel) * projector.pixel_size(point)
+}
+
 // `margins` has a list for each column. It says how many meters each sample is inside the
 // projector's image, or has none if the projector doesn't light it. The strength rises smoothly
 // over `width` meters from where the light ends. It doesn't fall at the picture's own border, since
 // no other projector takes over there.
-pub fn strengths(margins: [List<F64?>], cell: Vec2<F64>, width: F64) -> List<List<Strength>> {
+fn strengths(margins: [List<F64?>], cell: Vec2<F64>, width: F64) -> List<List<Strength>> {
   var distances = List.filled_by(margins.size, column => {
     List.filled_by(margins[column].size, row => known_distance(margins, column, row, width))
   })

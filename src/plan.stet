@@ -1,7 +1,9 @@
 // Works out everything that the report and the pictures are drawn from.
 import ./blend { Blend }
+import ./brightness
 import ./grid { Grid }
 import ./hall { Hall, Pixels }
+import ./percentage
 import ./picture { Picture, is_fully_lit }
 import ./placement { Crop, Placement }
 import ./room { Room }
@@ -88,12 +90,12 @@ pub fn Plan.new(hall: Hall) -> Plan {
 
   // It's as bright as all the projectors together can make its dimmest sample.
   claim if succeeds {
-    blend.is_dimmest_light(result.room, result.picture, result.blend.brightness.lux)
+    brightness.is_dimmest_light(result.room, result.picture, result.blend.brightness.lux)
   }
 
   // It's limited by the projector that puts the most light on that sample.
   claim if succeeds {
-    blend.is_rightly_blamed(result.room, result.picture, result.blend.brightness)
+    brightness.is_rightly_blamed(result.room, result.picture, result.blend.brightness)
   }
 
   // It's never dimmer than the hall's file allows, beyond a billionth.
@@ -111,7 +113,7 @@ pub fn Plan.new(hall: Hall) -> Plan {
     every at, projector in result.room.projectors {
       if not projector.is_on {
         hall.least_percent > 0
-          and Blend(its_room, result.picture).percent_from(at) is some(given)
+          and percentage.of(Blend(its_room, result.picture), at) is some(given)
           and given < hall.least_percent
       }
     }
@@ -120,7 +122,7 @@ pub fn Plan.new(hall: Hall) -> Plan {
   // Switching off never costs more than a fifth of the brightness, beyond a billionth.
   claim if succeeds and Room(hall) returns its_room {
     if not result.room.projectors.all(projector => projector.is_on) {
-      with_all_on = blend.at_dimmest_sample(its_room, result.picture).lux
+      with_all_on = brightness.at_dimmest_sample(its_room, result.picture).lux
       not (result.blend.brightness.lux < with_all_on * 0.8 * (1.0 - 1e-9))
     }
   }
@@ -131,9 +133,9 @@ pub fn Plan.new(hall: Hall) -> Plan {
   weak = sparing.find_weak(all_on, chosen, hall.least_percent)
   room = sparing.without(weak, all_on, chosen, hall.least_lux)
   blended = Blend(room, chosen)
-  prove identical(blended.brightness.lux, blend.at_dimmest_sample(room, chosen).lux)
+  prove identical(blended.brightness.lux, brightness.at_dimmest_sample(room, chosen).lux)
   prove every projector in all_on.projectors { projector.is_on }
-  proof blend.dimmest_is_lit(room, chosen, hall.least_lux, blended.brightness.lux)
+  proof brightness.dimmest_is_lit(room, chosen, hall.least_lux, blended.brightness.lux)
   proof blend.none_in_shadow(room, chosen, blended.shares)
   Plan { blend: blended, room, picture: chosen, weak }
 }

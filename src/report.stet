@@ -1,5 +1,6 @@
 // What the command prints: enough to mark the picture's place on the wall with tape.
 import ./hall { Hall }
+import ./percentage
 import ./plan { Plan }
 import ./seams
 import ./show { Show, Slide }
@@ -91,7 +92,7 @@ fn contribution(hall: Hall, plan: Plan, projector: Int) -> Text {
     return "is switched off, since it would give under {hall.least_percent}% of the light"
   }
 
-  percent = plan.blend.percent_from(projector)
+  percent = percentage.of(plan.blend, projector)
   if plan.weak.has(projector) {
     // No share at all is 0%, for one that's known to light the picture.
     return "gives {percent else 0}% of the light, and stays on because the picture needs it"

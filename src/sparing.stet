@@ -1,7 +1,9 @@
 // Switches off the projectors that hardly help, so far as the picture can spare them.
 import parallel
-import ./blend { Blend, at_dimmest_sample }
+import ./blend { Blend }
+import ./brightness { at_dimmest_sample }
 import ./hall { LeastPercent, Lux }
+import ./percentage
 import ./picture { Picture, is_fully_lit }
 import ./room { Projector, Room }
 
@@ -27,13 +29,13 @@ pub fn find_weak(room: Room, picture: Picture, least_percent: LeastPercent) -> L
   claim every at in result {
     0 <= at < room.projectors.size
       and least_percent > 0
-      and Blend(room, picture).percent_from(at) is some(given)
+      and percentage.of(Blend(room, picture), at) is some(given)
       and given < least_percent
   }
 
   if least_percent == 0 { return [] }
   blend = Blend(room, picture)
-  percents = List.filled_by(room.projectors.size, at => blend.percent_from(at))
+  percents = List.filled_by(room.projectors.size, at => percentage.of(blend, at))
   weak = List.filled_by(percents.size, at => at).filter(at => is_weak(percents[at], least_percent))
   weak.sorted_by(at => percents[at] else panic("a weak projector gives some light"))
 }

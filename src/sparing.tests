@@ -78,7 +78,7 @@ test "a row of weak projectors that each have a stretch of their own all stay on
 
   described = Hall { ..flat(row), picture: Proportions { wide: 10, high: 1 } }
   plan = Plan(described)
-  expect every at in 0..7 { is_weak(plan.blend.percent_from(at), 20) }
+  expect every at in 0..7 { is_weak(percentage.of(plan.blend, at), 20) }
   expect report.describe_alone(described, Plan(asking(20, described)))
     == report.describe_alone(described, plan).replace("light\n", "light{needed}\n")
 }
