@@ -35,6 +35,14 @@ printf 'P3 1 1 1 1 1 1' > white.ppm
 expect_exit 0 "$PROGRAM" --crop 100 "$example" show white.ppm
 for name in left middle right; do cmp "show/$name/001.ppm" "pictures/$name-mask.ppm"; done
 
+# The README's first show prints just what the README says.
+top="$(dirname "$0")/.."
+mkdir examples
+cp "$top"/examples/* examples
+expect_exit 0 "$PROGRAM" $(sed -n 's|^    tmp/main \(.*examples/sunset.ppm.*\)|\1|p' "$top/README.md")
+sed -n '/^    Picture:/,/^    Photo 002:/s/^    //p' "$top/README.md" | diff - out
+test -f tmp/show/preview-001.ppm
+
 # A photo isn't overwritten under another name either.
 ln -s show/right/001.ppm link.ppm
 expect_exit 3 "$PROGRAM" "$example" show link.ppm
