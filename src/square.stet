@@ -182,6 +182,7 @@ fn next_sides(lit: [List<Bool>], column: Int, before: [Int]) -> List<Int> {
 
   var sides: List<Int> = [0]
   for row, has_light in lit[column] {
+    // Each row so far has its side, and the next one is worked out from the last of them.
     invariant sides.size == row + 1
     invariant every top, side in sides { is_largest_at(lit, column + 1, top, side) }
 
